@@ -1,0 +1,17 @@
+test "a voltage is rounded to 11 bits" {
+  expect parse("3.3").map(voltage => format(voltage)) == "3.3007813"
+  expect parse("-1.5e0").map(voltage => level(voltage)) == -25_165_824
+  expect parse("6e-8").map(voltage => level(voltage)) == 1
+}
+
+test "only a finite number is a voltage" {
+  expect parse("65504") is not none
+  expect parse(each("", "high", "nan", "inf", "65520", "-1e9", "3.3V")) is none
+}
+
+test "every voltage reads back the same, and has its own level" {
+  for bits in u16(1)..0x7c00 {
+    expect level(bits) > level(bits - 1) and level(bits | 0x8000) == -level(bits)
+    expect parse(format(bits)) == bits and parse(format(bits | 0x8000)) == bits | 0x8000
+  }
+}
