@@ -1,0 +1,124 @@
+// The bytes of a chunk's file: a section of edges for each signal, and then one of samples. The
+// index has each section's size and checksum, so a query reads only the edges of its two signals.
+pub module
+
+import bytes { Bytes }
+import xxh
+import index/tiling { Entry, Section }
+import waveform/edges { Edge }
+import waveform/times { Span, Time }
+import waveform/volts { Voltage }
+import ./cutting { Chunk, Samples }
+
+// Each time is saved as its gap from the one before, or from the chunk's start. Edges alternate, so
+// only the first one's direction is saved.
+data SavedEdges { starts_rising: Bool, gaps: List<Int> }
+SavedEdges is Bytes { is_saved = true }
+
+// Samples are usually evenly spaced, so a run of equal gaps is saved once, with its length.
+data SavedSamples { gaps: List<Int>, run_lengths: List<Size>, voltages: List<Voltage> }
+SavedSamples is Bytes { is_saved = true }
+
+pub data Encoded { contents: List<u8>, entry: Entry }
+
+pub fn encode(chunk: Chunk) -> Encoded {
+  claim result.entry.span == chunk.span
+
+  var contents = List<u8>()
+  edges = chunk.edges.map(found => {
+    add_section(edit contents, encode_edges(chunk.span, found), found.size)
+  })
+
+  samples =
+    add_section(edit contents, encode_samples(chunk.span, chunk.samples), chunk.samples.times.size)
+  Encoded { contents, entry: Entry { span: chunk.span, edges, samples } }
+}
+
+fn add_section(edit contents: List<u8>, section: [u8], count: Size) -> Section {
+  contents.extend(section)
+  Section { count, size: section.size, checksum: xxh.xxh64(section) }
+}
+
+fn encode_edges(span: Span, found: [Edge]) -> List<u8> {
+  var gaps = List<Int>(), previous = span.start
+  for edge in found {
+    gaps.push(edge.time - previous)
+    previous = edge.time
+  }
+
+  bytes.encode(SavedEdges { starts_rising: found.first()?.is_rising == true, gaps })
+}
+
+fn encode_samples(span: Span, samples: Samples) -> List<u8> {
+  var gaps = List<Int>(), run_lengths = List<Size>(), previous = span.start
+  for time in samples.times {
+    if gaps.last() == time - previous {
+      run_lengths[run_lengths.size - 1] += 1
+    } else {
+      gaps.push(time - previous)
+      run_lengths.push(1)
+    }
+
+    previous = time
+  }
+
+  bytes.encode(SavedSamples { gaps, run_lengths, voltages: samples.voltages })
+}
+
+// Returns where a signal's edges start in the file. The samples come after the last signal's.
+pub fn section_offset(entry: Entry, signal: Size) -> Int {
+  entry.edges[..signal].sum(section => section.size)
+}
+
+// Returns none if these aren't the bytes of the section that the index describes.
+pub fn decode_edges(span: Span, section: Section, contents: [u8]) -> List<Edge>? {
+  if xxh.xxh64(contents) != section.checksum { return none }
+  saved = try bytes.try_decode<SavedEdges>(contents)
+  if saved.gaps.size != section.count { return none }
+
+  var found = List<Edge>(), time = span.start, is_rising = saved.starts_rising
+  for gap in saved.gaps {
+    time = try step(span, time, gap)
+    found.push(Edge { time, is_rising })
+    is_rising = not is_rising
+  }
+
+  found
+}
+
+// Returns none if these aren't the bytes of the entry's samples.
+pub fn decode_samples(entry: Entry, contents: [u8]) -> Samples? {
+  if xxh.xxh64(contents) != entry.samples.checksum { return none }
+  SavedSamples { gaps, run_lengths, voltages } = try bytes.try_decode<SavedSamples>(contents)
+  if gaps.size != run_lengths.size { return none }
+  if entry.samples.count.checked_mul(entry.edges.size) != voltages.size { return none }
+
+  var times = List<Time>(), time = entry.span.start
+  for run, gap in gaps {
+    if run_lengths[run] > voltages.size - times.size { return none }
+    for _ in 0..run_lengths[run] {
+      time = try step(entry.span, time, gap)
+      times.push(time)
+    }
+  }
+
+  if times.size != entry.samples.count { return none }
+  Samples { times, voltages }
+}
+
+// Returns none if the gap leads backward, or out of the span.
+fn step(span: Span, time: Time, gap: Int) -> Time? {
+  if 0 <= gap < span.end - time { time + gap } else { none }
+}
+
+const file_suffix = ".chunk"
+
+// A file is named for its start and its contents. So a new chunk never overwrites a different one
+// that the index still lists, and the same chunk always gets the same name.
+pub fn file_name(entry: Entry) -> Text {
+  var checksums = List<u8>()
+  for section in entry.edges + [entry.samples] { checksums.put_le64(section.checksum) }
+  "t{entry.span.start}ps-{xxh.xxh64(checksums).hex(16)}{file_suffix}"
+}
+
+pub fn is_file_name(name: Str) -> Bool { name.starts_with("t") and name.ends_with(file_suffix) }

@@ -1,0 +1,41 @@
+import ./made_up { Step, cut_up }
+
+// Reads a whole chunk back, a section at a time.
+fn decode(entry: Entry, contents: [u8]) -> Chunk? {
+  var edges = List<List<Edge>>()
+  for signal, section in entry.edges {
+    part = contents[section_offset(entry, signal)..][..section.size]
+    edges.push(try decode_edges(entry.span, section, part))
+  }
+
+  samples = try decode_samples(entry, contents[section_offset(entry, entry.edges.size)..])
+  Chunk { span: entry.span, samples, edges }
+}
+
+test "a chunk reads back the same" (steps: made_up.Steps, size: made_up.ChunkSize) {
+  for chunk in cut_up(steps, size) {
+    encoded = encode(chunk)
+    expect decode(encoded.entry, encoded.contents) == chunk
+  }
+}
+
+test "a change to any byte is noticed" {
+  steps = [Step { gap: 1, volts: [0, 4] }, Step { gap: 4, volts: [4, 0] }]
+  encoded = encode(cut_up(steps, 2)[0])
+  for at in 0..encoded.contents.size {
+    var damaged = copy encoded.contents
+    damaged[at] ^= 1
+    expect decode(encoded.entry, damaged) is none
+  }
+}
+
+test "an evenly spaced voltage takes two bytes" {
+  steps = List.filled(10_000, Step { gap: 5, volts: [1, 3] })
+  expect encode(cut_up(steps, steps.size)[0]).contents.size < 2 * 2 * 10_000 + 100
+}
+
+test "different chunks at the same time get different names" {
+  low = encode(cut_up([Step { gap: 1, volts: [0, 0] }], 1)[0]).entry
+  high = encode(cut_up([Step { gap: 1, volts: [0, 1] }], 1)[0]).entry
+  expect file_name(low) != file_name(high) and is_file_name(file_name(low))
+}
