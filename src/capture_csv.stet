@@ -1,0 +1,64 @@
+// Reads a capture's CSV a line at a time. The header names the columns. The first column is the
+// time, and each of the others is a signal, in volts.
+import csv
+import chunks/cutting { SampleTime }
+import waveform/times { Unit }
+import waveform/volts { Voltage }
+
+pub table Problem  | message: Str {
+  bad_header       | "the first line has to name the time column, and then each signal"
+  bad_name         | "a signal's name can't be empty, or have a control character"
+  repeated_name    | "two signals have the same name"
+  wrong_cell_count | "a row needs a time, and one voltage for each signal"
+  bad_time         | "the time has to be a number, less than 4,000,000 s from 0"
+  time_not_later   | "the time has to be at least 1 ps later than the one before"
+  bad_voltage      | "a voltage has to be a number from -65,504 to 65,504"
+}
+
+// Returns the names of the signals.
+pub fn parse_header(line: [u8]) -> List<Text> {
+  text = line.utf8() else fail Problem.bad_header
+  rows = csv.rows(text, ',') catch _ { fail Problem.bad_header }
+  [cells] = rows else fail Problem.bad_header
+
+  // A number here means that the header is missing, and this is the first sample.
+  if cells.size < 2 or cells[0].trim().to_float() is not none { fail Problem.bad_header }
+
+  names = cells[1..].map(cell => Text(cell.trim()))
+  for name in names {
+    if name.is_empty() or name.chars.any(c => c.is_unsafe_to_print()) { fail Problem.bad_name }
+  }
+
+  if Set.of(names).size != names.size { fail Problem.repeated_name }
+  names
+}
+
+pub type RowReader {
+  unit: Unit,
+  latest_time: SampleTime? = none,
+  pub readonly voltages: List<Voltage>,  // of the latest row
+}
+
+pub fn RowReader.new(signal_count: Size, unit: Unit) -> RowReader {
+  RowReader { unit, voltages: List.filled(signal_count, Voltage(0)) }
+}
+
+// Numbers have no commas or quotes of their own, so rows don't need a full CSV parser.
+const padding = ascii_set(" \t\"")
+
+// Returns the row's time, and leaves the rest of it in `voltages`.
+pub fn RowReader.read(edit self, line: [u8]) -> SampleTime {
+  var (cell, rest) = line.cut(',')
+  rounded = times.parse_number(cell.trim_chars(padding), @unit) else fail Problem.bad_time
+  time = SampleTime.of(rounded.time) else fail Problem.bad_time
+  if @latest_time is some(latest) and time <= latest { fail Problem.time_not_later }
+
+  for edit voltage in @voltages {
+    (cell, rest) = (rest else fail Problem.wrong_cell_count).cut(',')
+    voltage = volts.parse(cell.trim_chars(padding)) else fail Problem.bad_voltage
+  }
+
+  if rest is not none { fail Problem.wrong_cell_count }
+  @latest_time = time
+  time
+}
