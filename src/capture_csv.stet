@@ -5,7 +5,7 @@ import chunks/cutting { SampleTime }
 import waveform/times { Unit }
 import waveform/volts { Voltage }
 
-pub table Problem  | message: Str {
+pub table Problem  | message: LogLine {
   bad_header       | "the first line has to name the time column, and then each signal"
   bad_name         | "a signal's name can't be empty, or have a control character"
   repeated_name    | "two signals have the same name"

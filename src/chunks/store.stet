@@ -1,0 +1,122 @@
+// The store's files. Each capture has a folder, with a file `index` and a folder `chunks`.
+//
+// A change saves its new chunks beside the old ones, and takes effect when it saves the index. Only
+// then are the old chunks removed. Changes take turns by a lock on the capture's folder. Readers
+// share a lock on `chunks`, which a change only needs in order to remove files, so reading goes on
+// during a long ingest.
+pub module
+
+import file_trees
+import io
+import index/index_file
+import index/tiling { Entry, Index, Section }
+import ./cutting { Chunk, Samples }
+import ./encoding
+
+const name_characters =
+  ascii_set_where(c => c is 'a'..='z' | 'A'..='Z' | '0'..='9' | '_' | '-' | '.')
+
+pub fn is_name(text: Str) -> Bool {
+  not text.is_empty() and not text.starts_with(".") and text.bytes.all(c => name_characters.has(c))
+}
+
+pub type Name = Text
+  where is_name(it), "can only have letters, digits, _, - and dots, and can't start with a dot"
+
+pub type Problem = no_capture(Text) | damaged(path: Text)
+
+Problem is Shown {
+  fn text(self) -> LogLine {
+    match self {
+      :no_capture(name) => "the store has no capture named {name}"
+      :damaged(path) => "{path} is damaged"
+    }
+  }
+}
+
+const index_name = "index"
+const chunks_name = "chunks"
+
+// A capture's folder, which is only lent out while its lock is held.
+pub type Capture { name: Text, folder: io.Folder, chunks: io.Folder }
+
+fn Capture.of(name: Str, take folder: io.Folder) -> Capture {
+  chunks = folder.subfolder(chunks_name)
+  Capture { name, folder, chunks }
+}
+
+// Returns the names of the store's captures, in order.
+pub fn capture_names(store: Path) -> List<Name> {
+  var names = List<Name>()
+  for name in io.list_names(store) {
+    if is_name(name) and has_capture(store, name) { names.push(name) }
+  }
+
+  names
+}
+
+// A folder has no index until its first ingest has finished.
+fn has_capture(store: Path, name: Name) -> Bool {
+  io.stat("{store}/{name}")?.kind == :folder and io.exists("{store}/{name}/{index_name}")
+}
+
+// Lends out a capture and its index. No chunk that the index lists is removed meanwhile.
+pub fn read<E>(store: Path, name: Name, use: fn(Capture, Index) fails E) {
+  if not has_capture(store, name) { fail Problem.no_capture(name) }
+  capture = Capture.of(name, io.Folder.open_to_read("{store}/{name}"))
+  _reading = capture.chunks.lock(shared: true)
+  use(capture, capture.index())
+}
+
+// Makes or changes a capture, all or nothing. `build` saves any new chunks, and returns the index
+// that is to replace the old one.
+pub fn change<E>(store: Path, name: Name, build: fn(Capture) -> Index fails E) -> Index {
+  folder = io.Folder.open_or_create("{store}/{name}")
+  _changing = folder.lock()
+  folder.make_folders(chunks_name)
+  capture = Capture.of(name, folder)
+
+  files_before = Set.of(capture.chunks.list_names())
+  index = build(capture) catch e {
+    // No index has listed the new files, so no reader has to be waited for. If they can't be
+    // removed now, the next change does it, and the first failure is the one to report.
+    capture.remove_files(capture.files_other_than(files_before)) catch _ {}
+    fail e
+  }
+
+  capture.folder.save(index_name, index_file.encode(index))
+
+  unused = capture.files_other_than(Set.of(index.chunks.map(encoding.file_name)))
+  if not unused.is_empty() {
+    _no_readers = capture.chunks.lock()
+    capture.remove_files(unused)
+  }
+
+  index
+}
+
+// Leaves out any file that this program didn't make.
+fn Capture.files_other_than(self, kept: Set<Text>) -> List<Text> {
+  @chunks.list_names().filter(name => {
+    (encoding.is_file_name(name) or file_trees.is_unfinished(name)) and not kept.has(name)
+  })
+}
+
+fn Capture.remove_files(self, names: [Text]) {
+  for name in names { @chunks.remove(name, durable: false) }
+  @chunks.sync()
+}
+
+pub fn Capture.index(self) -> Index {
+  contents = @folder.read(index_name) catch io.Error { reason: :missing, .. } {
+    fail Problem.no_capture(@name)
+  }
+
+  index_file.decode(contents) else fail Problem.damaged(@folder.name_of(index_name))
+}
+
+pub fn Capture.save_chunk(self, chunk: Chunk) -> Entry {
+  encoded = encoding.encode(chunk)
+  @chunks.save(encoding.file_name(encoded.entry), encoded.contents)
+  encoded.entry
+}

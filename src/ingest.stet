@@ -1,0 +1,83 @@
+// Turns a capture's CSV into chunks and an index.
+import io
+import xxh
+import chunks/cutting { Cutter, SampleCount }
+import chunks/store { Capture }
+import index/tiling { Entry, Index, Signal }
+import waveform/times { Time, Unit }
+import waveform/volts { Voltage }
+import ./capture_csv { RowReader }
+
+// A threshold for one signal, or with no name, for those that have none of their own.
+pub data Threshold { signal: Text?, voltage: Voltage }
+
+pub data Settings { thresholds: List<Threshold>, time_unit: Unit, chunk_samples: SampleCount }
+
+pub type Problem =
+  | bad_line(number: Int, reason: capture_csv.Problem)
+  | no_samples
+  | no_threshold(signal: Text)
+  | unknown_signal(Text)
+
+Problem is Shown {
+  fn text(self) -> LogLine {
+    match self {
+      :bad_line(number, reason) => "line {number}: {reason.message}"
+      :no_samples => "the capture has no samples"
+      :no_threshold(signal) => "the signal {signal} needs a --threshold"
+      :unknown_signal(signal) => "--threshold names {signal}, which isn't in the header"
+    }
+  }
+}
+
+// If a threshold is given twice, the later one counts.
+fn assign_thresholds(names: [Text], thresholds: [Threshold]) -> List<Signal> {
+  for threshold in thresholds {
+    if threshold.signal is some(name) and not names.has(name) { fail Problem.unknown_signal(name) }
+  }
+
+  names.map(name => {
+    chosen = thresholds.last_where(threshold => threshold.signal == name)
+      else thresholds.last_where(threshold => threshold.signal is none)
+      else fail Problem.no_threshold(name)
+    Signal { name, threshold: chosen.voltage }
+  })
+}
+
+// Saves each chunk as it fills, so that only one is in memory, and returns their index.
+pub fn save_chunks(capture: Capture, take input: io.Reader, settings: Settings) -> Index {
+  header = input.read_line() else fail Problem.no_samples
+  names = capture_csv.parse_header(header) catch e { fail Problem.bad_line(1, e) }
+  signals = assign_thresholds(names, settings.thresholds)
+
+  var rows = RowReader(signals.size, settings.time_unit), line_number = 1
+  var cutter: Cutter? = none, entries = List<Entry>()
+  var hasher = SampleHasher {}
+  input.each_line(line => {
+    line_number += 1
+    if line.trim().is_empty() { return }
+    time = rows.read(line) catch e { fail Problem.bad_line(line_number, e) }
+    hasher.add(time, rows.voltages)
+    if edit cutter is some(started) {
+      if started.add(time, rows.voltages) is some(full) { entries.push(capture.save_chunk(full)) }
+    } else {
+      thresholds = signals.map(signal => signal.threshold)
+      cutter = Cutter(thresholds, settings.chunk_samples, time, rows.voltages)
+    }
+  })
+
+  last = (cutter else fail Problem.no_samples).finish()
+  entries.push(capture.save_chunk(last))
+  Index.of(signals, entries, hasher.digest()) else panic("a Cutter's chunks tile")
+}
+
+type SampleHasher { state: xxh.Xxh64 = xxh.Xxh64.new(), row: List<u8> = [] }
+
+fn SampleHasher.add(edit self, time: Time, voltages: [Voltage]) {
+  @row.clear()
+  @row.put_le64(u64.wrap(time))
+  for voltage in voltages { @row.put_le16(voltage) }
+  @state.add(@row)
+}
+
+fn SampleHasher.digest(self) -> u64 { @state.digest() }
