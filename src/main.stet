@@ -6,8 +6,9 @@ import system
 import chunks/cutting { SampleCount }
 import chunks/store { Capture, Name }
 import waveform/times { Unit }
-import waveform/volts
-import ./ingest { Threshold }
+import ./arguments { TimeText }
+import ./export
+import ./ingest
 import ./report
 
 // Stores captured waveforms in chunks, and checks their setup and hold timing.
@@ -19,7 +20,9 @@ data Options {
 type Command =
   // store a capture from a CSV file, or from -
   | ingest(capture: Name, file: cli.FileOrDash, Ingest)
-  | list  // describe every capture
+  | list                           // describe every capture
+  | chunks(capture: Name, Chunks)  // list a capture's chunks, or look a time up
+  | export(capture: Name, Export)  // print the stored samples as CSV
 
 data Ingest {
   thresholds: List<Text>,               // a threshold for all signals, or for one
@@ -28,26 +31,26 @@ data Ingest {
   replace: Bool,                        // overwrite a capture of this name that has other samples
 }
 
+data Chunks {
+  at: TimeText?,  // only the chunk that contains this time
+}
+
+data Export {
+  from: TimeText?,  // the start of the span (default: the capture's)
+  to: TimeText?,    // its end, which isn't included (default: the capture's)
+}
+
+Chunks is cli.Cli { at as "--at TIME" }
+Export is cli.Cli { from as "--from TIME", to as "--to TIME" }
 Options is cli.Cli { store as "--store DIR", command as "COMMAND" }
 
 Ingest is cli.Cli {
   thresholds as "--threshold [SIGNAL=]VOLTS", time_unit as "--time-unit"
 }
 
-fn parse_threshold(text: Str) -> Threshold {
-  (signal, number): (Text?, Str) = match text.cut_last('=') {
-    (name, some(rest)) => (name, rest)
-    (_, none) => (none, text)
-  }
-
-  voltage =
-    volts.parse(number) else fail error.other("--threshold takes volts, as in 1.65 or clk=1.65")
-  Threshold { signal, voltage }
-}
-
 fn run_ingest(folder: Path, name: Name, file: Path?, options: Ingest) {
   settings = ingest.Settings {
-    thresholds: options.thresholds.map(text => parse_threshold(text)),
+    thresholds: options.thresholds.map(text => arguments.threshold(text)),
     time_unit: options.time_unit,
     chunk_samples: options.chunk_samples,
   }
@@ -75,11 +78,34 @@ fn run_list(folder: Path) {
   }
 }
 
+fn run_chunks(folder: Path, name: Name, options: Chunks) {
+  store.read(folder, name, (_, index) => {
+    if options.at is some(at) {
+      found = index.locate(at.time)
+        else fail error.other("no chunk contains {at}, which is outside the capture")
+      io.write_stdout(report.chunk(index.chunks[found]))
+    } else {
+      io.with_stdout(print => {
+        for entry in index.chunks { print(report.chunk(entry)) }
+      })
+    }
+  })
+}
+
+fn run_export(folder: Path, name: Name, options: Export) {
+  span = arguments.span(options.from, options.to)
+  store.read(folder, name, (capture, index) => {
+    io.with_stdout(print => export.write_csv(capture, index, span, print))
+  })
+}
+
 fn run(options: Options) -> u8 {
   folder: Path = options.store?.path() else "traces"
   match options.command {
     :ingest(name, file, ingest_options) => run_ingest(folder, name, file.path(), ingest_options)
     :list => run_list(folder)
+    :chunks(name, chunks_options) => run_chunks(folder, name, chunks_options)
+    :export(name, export_options) => run_export(folder, name, export_options)
   }
 
   0

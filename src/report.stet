@@ -1,5 +1,6 @@
 // The lines that the commands print.
-import index/tiling { Index }
+import chunks/encoding
+import index/tiling { Entry, Index }
 import waveform/times { Span }
 import waveform/volts
 
@@ -18,4 +19,9 @@ pub fn capture(name: Str, index: Index) -> Text {
   }
 
   text
+}
+
+pub fn chunk(entry: Entry) -> Text {
+  samples = entry.samples.count.with_noun("sample", "samples")
+  "{span_text(entry.span)}: {samples} in {encoding.file_name(entry)}\n"
 }

@@ -120,3 +120,18 @@ pub fn Capture.save_chunk(self, chunk: Chunk) -> Entry {
   @chunks.save(encoding.file_name(encoded.entry), encoded.contents)
   encoded.entry
 }
+
+pub fn Capture.read_samples(self, entry: Entry) -> Samples {
+  contents = @read_section(entry, encoding.section_offset(entry, entry.edges.size), entry.samples)
+  encoding.decode_samples(entry, contents) else fail @damage(entry)
+}
+
+fn Capture.read_section(self, entry: Entry, offset: Int, section: Section) -> List<u8> {
+  file = @chunks.open(encoding.file_name(entry))
+  if offset > file.size() - section.size { fail @damage(entry) }
+  file.read_exact(offset, section.size) else fail @damage(entry)
+}
+
+fn Capture.damage(self, entry: Entry) -> Problem {
+  :damaged(@chunks.name_of(encoding.file_name(entry)))
+}
