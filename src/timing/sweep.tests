@@ -1,0 +1,60 @@
+import index/tiling { Entry, Section, Signal }
+
+// Signal 0 is the clock, and signal 1 the data. Chunk n is from 100n to 100(n + 1) ps.
+type FakeEdges { signals: [List<Int>; 2] }
+
+fn in_chunk(times: [Int], chunk: Size) -> List<Edge> {
+  times.filter(time => time / 100 == chunk).map(time => Edge { time, is_rising: true })
+}
+
+FakeEdges is StoredEdges {
+  fn read(self, chunk: Size, signal: Size) -> List<Edge> { in_chunk(@signals[signal], chunk) }
+}
+
+fn FakeEdges.index(self) -> Index {
+  chunks = List.filled_by(6, chunk => Entry {
+    span: Span { start: 100 * chunk, end: 100 * (chunk + 1) },
+    edges: @signals.map(times => Section {
+      count: in_chunk(times, chunk).size,
+      size: 0,
+      checksum: 0,
+    }),
+    samples: Section { count: 1, size: 0, checksum: 0 },
+  })
+
+  signals = [Signal { name: "clock", threshold: 0 }, Signal { name: "data", threshold: 0 }]
+  Index.of(signals, chunks, 0) else panic("these tile")
+}
+
+// Returns each clock edge's time and margins, for limits of 10 ps.
+fn sweep(index: Index, start: Int, end: Int) -> List<(Int, Int?, Int?)> {
+  limits = Limits { setup: 10, hold: 10 }
+  query = Query { clock: 0, data: 1, active: :rising, span: Span { start, end }, limits }
+  var found = List<(Int, Int?, Int?)>()
+  run(index, query, verdicts => {
+    for verdict in verdicts {
+      found.push((verdict.time, verdict.setup_margin, verdict.hold_margin))
+    }
+  })
+
+  found
+}
+
+test "a window that straddles two chunks is judged once, with both"
+    with StoredEdges = FakeEdges { signals: [[100, 199], [97, 203]] } {
+  expect sweep(StoredEdges.index(), 0, 600) == [(100, -7, 93), (199, 92, -6)]
+}
+
+test "a span takes in its start but not its end, and its windows reach outside it"
+    with StoredEdges = FakeEdges { signals: [[100, 199], [97, 203]] } {
+  index = StoredEdges.index()
+  expect sweep(index, 0, 100) == [] and sweep(index, 150, 150) == []
+  expect sweep(index, 100, 199) == [(100, -7, 93)] and sweep(index, 199, 200) == [(199, 92, -6)]
+}
+
+test "only the chunks that have the nearest data edges are read"
+    with StoredEdges = FakeEdges { signals: [[350], [10, 120, 590]] } {
+  expect sweep(StoredEdges.index(), 300, 400) == [(350, 220, 230)]
+  expect StoredEdges.read.calls.map(call => (call.args.chunk, call.args.signal))
+    == [(3, 0), (1, 1), (5, 1)]
+}
