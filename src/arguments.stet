@@ -1,6 +1,7 @@
 // The values that the command line takes.
 import error
-import waveform/times { Span, Time }
+import timing/margins { Limits }
+import waveform/times { Length, Span, Time }
 import waveform/volts
 import ./ingest { Threshold }
 
@@ -21,6 +22,13 @@ pub fn span(from: TimeText?, to: TimeText?) -> Span {
   chosen = Span { start: from?.time else -times.max_time, end: to?.time else times.max_time }
   if chosen.start > chosen.end { fail error.other("--from is after --to") }
   chosen
+}
+
+pub fn limits(setup: TimeText, hold: TimeText) -> Limits {
+  Limits {
+    setup: Length.of(setup.time) else fail error.other("--setup can't be negative"),
+    hold: Length.of(hold.time) else fail error.other("--hold can't be negative"),
+  }
 }
 
 pub fn threshold(text: Str) -> Threshold {

@@ -1,12 +1,16 @@
-// The command line. It exits with 0, or with 2 if it couldn't do what was asked.
+// The command line. It exits with 1 if a query found a violation, and with 2 if it couldn't do what
+// was asked.
 import cli
 import error
 import io
 import system
 import chunks/cutting { SampleCount }
 import chunks/store { Capture, Name }
+import index/tiling { Index }
+import timing/sweep { ActiveEdge }
 import waveform/times { Unit }
 import ./arguments { TimeText }
+import ./check
 import ./export
 import ./ingest
 import ./report
@@ -20,6 +24,7 @@ data Options {
 type Command =
   // store a capture from a CSV file, or from -
   | ingest(capture: Name, file: cli.FileOrDash, Ingest)
+  | query(capture: Name, Query)    // list the setup and hold violations in a span
   | list                           // describe every capture
   | chunks(capture: Name, Chunks)  // list a capture's chunks, or look a time up
   | export(capture: Name, Export)  // print the stored samples as CSV
@@ -31,6 +36,16 @@ data Ingest {
   replace: Bool,                        // overwrite a capture of this name that has other samples
 }
 
+data Query {
+  clock: Text,                 // the clock's signal
+  data: Text,                  // the data's signal
+  setup: TimeText,             // how long the data has to be steady before a clock edge
+  hold: TimeText,              // and after it
+  edge: ActiveEdge = :rising,  // the clock edges to judge
+  from: TimeText?,             // the start of the span (default: the capture's)
+  to: TimeText?,               // its end, which isn't included (default: the capture's)
+}
+
 data Chunks {
   at: TimeText?,  // only the chunk that contains this time
 }
@@ -38,6 +53,11 @@ data Chunks {
 data Export {
   from: TimeText?,  // the start of the span (default: the capture's)
   to: TimeText?,    // its end, which isn't included (default: the capture's)
+}
+
+Query is cli.Cli {
+  clock as "--clock SIGNAL", data as "--data SIGNAL", setup as "--setup TIME", hold as "--hold TIME"
+  edge as "--edge", from as "--from TIME", to as "--to TIME"
 }
 
 Chunks is cli.Cli { at as "--at TIME" }
@@ -72,6 +92,31 @@ fn stored_hash(capture: Capture) -> u64? {
   capture.index().samples_hash catch store.Problem.no_capture(_) { none }
 }
 
+// Returns the exit code.
+fn run_query(folder: Path, name: Name, options: Query) -> u8 {
+  span = arguments.span(options.from, options.to)
+  limits = arguments.limits(options.setup, options.hold)
+  if options.clock == options.data { fail error.other("--clock and --data name the same signal") }
+
+  var exit_code: u8 = 0
+  store.read(folder, name, (capture, index) => {
+    clock = signal_named(index, options.clock)
+    data = signal_named(index, options.data)
+    query = sweep.Query { clock, data, active: options.edge, span, limits }
+    io.with_stdout(print => {
+      summary = check.print_violations(capture, index, query, print)
+      print(report.summary(summary))
+      if summary.has_violations() { exit_code = 1 }
+    })
+  })
+
+  exit_code
+}
+
+fn signal_named(index: Index, name: Str) -> Size {
+  index.find_signal(name) else fail error.other("the capture has no signal named {name}")
+}
+
 fn run_list(folder: Path) {
   for name in store.capture_names(folder) {
     store.read(folder, name, (_, index) => io.write_stdout(report.capture(name, index)))
@@ -103,6 +148,7 @@ fn run(options: Options) -> u8 {
   folder: Path = options.store?.path() else "traces"
   match options.command {
     :ingest(name, file, ingest_options) => run_ingest(folder, name, file.path(), ingest_options)
+    :query(name, query_options) => return run_query(folder, name, query_options)
     :list => run_list(folder)
     :chunks(name, chunks_options) => run_chunks(folder, name, chunks_options)
     :export(name, export_options) => run_export(folder, name, export_options)

@@ -139,3 +139,55 @@ test "ingesting the stored samples gives the same chunks as ingesting the origin
     expect run_command("chunks a") == run_command("chunks b")
   })
 }
+
+const query_bus = "query bus --clock clk --data data"
+
+test "a query lists each violation, and then the worst margins" with scenarios {
+  with_bus(() => {
+    stdout = """
+      setup violation at 5ns, margin -500ps
+      hold violation at 25ns, margin -1.5ns
+      setup violation at 45ns, margin -3ns
+      hold violation at 45ns, margin -4ns
+      clock edges judged: 3
+      setup: 2 violations, worst margin -3ns at 45ns
+      hold: 2 violations, worst margin -4ns at 45ns
+
+      """
+    expect run_command("{query_bus} --setup 3ns --hold 4ns")
+      == CommandResult { exit_code: 1, stdout }
+  })
+}
+
+test "a span with no violation exits with 0, and still has its margins" with scenarios {
+  with_bus(() => {
+    stdout = """
+      clock edges judged: 1
+      setup: 0 violations, worst margin 1.5ns at 35ns
+      hold: 0 violations, worst margin 4ns at 35ns
+
+      """
+    expect run_command("{query_bus} --setup 6ns --hold 6ns --edge falling --from 16ns --to 1h")
+      == CommandResult { stdout }
+  })
+}
+
+test "a query that makes no sense is refused" with scenarios {
+  with_bus(() => {
+    expect run_command("{query_bus} --setup -1ns --hold 0") == refusal("--setup can't be negative")
+    expect run_command("{query_bus} --setup 0 --hold -1ns") == refusal("--hold can't be negative")
+    expect run_command("query bus --clock clk --data d7 --setup 0 --hold 0")
+      == refusal("the capture has no signal named d7")
+    expect run_command("query bus --clock clk --data clk --setup 0 --hold 0")
+      == refusal("--clock and --data name the same signal")
+  })
+}
+
+test "the longest limits don't overflow, and their windows are counted as incomplete"
+    with scenarios {
+  with_bus(() => {
+    result = run_command("{query_bus} --setup 4e6s --hold 4e6s --from -4e6s --to 4e6s")
+    expect result.stdout.contains("setup: 3 violations, worst margin -4000000s at 45ns\n")
+    expect result.stdout.ends_with("windows that run off the capture: 3\n")
+  })
+}

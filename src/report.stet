@@ -1,7 +1,9 @@
 // The lines that the commands print.
 import chunks/encoding
 import index/tiling { Entry, Index }
-import waveform/times { Span }
+import timing/margins { Verdict }
+import timing/summing { Summary, Tally }
+import waveform/times { Span, Time }
 import waveform/volts
 
 fn span_text(span: Span) -> Text {
@@ -24,4 +26,31 @@ pub fn capture(name: Str, index: Index) -> Text {
 pub fn chunk(entry: Entry) -> Text {
   samples = entry.samples.count.with_noun("sample", "samples")
   "{span_text(entry.span)}: {samples} in {encoding.file_name(entry)}\n"
+}
+
+pub fn add_violations(edit lines: Text, verdict: Verdict) {
+  add_violation(edit lines, "setup", verdict.time, verdict.setup_margin)
+  add_violation(edit lines, "hold", verdict.time, verdict.hold_margin)
+}
+
+fn add_violation(edit lines: Text, kind: Str, time: Time, margin: Int?) {
+  if margin is some(spare) and margins.is_violation(spare) {
+    lines.add("{kind} violation at {times.format(time)}, margin {times.format(spare)}\n")
+  }
+}
+
+pub fn summary(found: Summary) -> Text {
+  var text = "clock edges judged: {found.clock_edges}\n"
+  text.add("setup: {tally_text(found.setup)}\nhold: {tally_text(found.hold)}\n")
+  if found.incomplete_windows > 0 {
+    text.add("windows that run off the capture: {found.incomplete_windows}\n")
+  }
+
+  text
+}
+
+fn tally_text(tally: Tally) -> Text {
+  violations = tally.violations.with_noun("violation", "violations")
+  worst = tally.worst else return "{violations}, no margin measured"
+  "{violations}, worst margin {times.format(worst.margin)} at {times.format(worst.time)}"
 }

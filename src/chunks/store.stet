@@ -10,6 +10,7 @@ import file_trees
 import io
 import index/index_file
 import index/tiling { Entry, Index, Section }
+import waveform/edges { Edge }
 import ./cutting { Chunk, Samples }
 import ./encoding
 
@@ -119,6 +120,12 @@ pub fn Capture.save_chunk(self, chunk: Chunk) -> Entry {
   encoded = encoding.encode(chunk)
   @chunks.save(encoding.file_name(encoded.entry), encoded.contents)
   encoded.entry
+}
+
+pub fn Capture.read_edges(self, entry: Entry, signal: Size) -> List<Edge> {
+  section = entry.edges[signal]
+  contents = @read_section(entry, encoding.section_offset(entry, signal), section)
+  encoding.decode_edges(entry.span, section, contents) else fail @damage(entry)
 }
 
 pub fn Capture.read_samples(self, entry: Entry) -> Samples {

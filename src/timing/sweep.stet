@@ -12,7 +12,11 @@ pub type ActiveEdge = rising | falling | both
 // `clock` and `data` are positions among the index's signals.
 pub data Query { clock: Size, data: Size, active: ActiveEdge, span: Span, limits: Limits }
 
-pub data Unreadable { reason: Text }
+pub data Unreadable { reason: LogLine }
+
+pub Unreadable is Shown {
+  fn text(self) -> LogLine { @reason }
+}
 
 pub port StoredEdges {
   // Returns one signal's edges in one chunk, in order of time.
