@@ -1,5 +1,6 @@
 // These tests run the real main on a simulated machine.
 import server/scenarios { CommandResult, read_file, run_command, write_file }
+import ./model { ChunkSize, Offset, Question, Steps }
 
 // At 1 V, the clock rises at 5, 25 and 45 ns, and the data changes at 2.5, 27.5 and 45 ns.
 const bus_csv = """
@@ -189,5 +190,53 @@ test "the longest limits don't overflow, and their windows are counted as incomp
     result = run_command("{query_bus} --setup 4e6s --hold 4e6s --from -4e6s --to 4e6s")
     expect result.stdout.contains("setup: 3 violations, worst margin -4000000s at 45ns\n")
     expect result.stdout.ends_with("windows that run off the capture: 3\n")
+  })
+}
+
+fn ingest_steps(steps: Steps, size: ChunkSize) {
+  command = "ingest a - --threshold 2 --chunk-samples {size}"
+  expect run_command(command, input: model.csv(steps)).exit_code == 0
+}
+
+fn query_steps(question: Question, from: Offset, to: Offset) -> CommandResult {
+  run_command("query a {model.arguments(question, from, to)}")
+}
+
+test "a query matches the model, wherever the chunks were cut" (
+  steps: Steps,
+  size: ChunkSize,
+  question: Question,
+  ends: [Offset; 2],
+) with scenarios {
+  with_tool(() => {
+    ingest_steps(steps, size)
+    for (from, to) in [(min(ends[0], ends[1]), max(ends[0], ends[1])), (0, 60)] {
+      stdout = model.answer(steps, question, from, to)
+      exit_code = Int(stdout.contains("violation at"))
+      expect query_steps(question, from, to) == CommandResult { exit_code, stdout }
+    }
+  })
+}
+
+fn violations(question: Question, from: Offset, to: Offset) -> List<Text> {
+  stdout = query_steps(question, from, to).stdout
+  stdout.lines().filter(line => line.contains("violation at")).map(line => Text(line))
+}
+
+test "the parts of a span have the same violations as the whole" (
+  steps: Steps,
+  size: ChunkSize,
+  question: Question,
+  cuts: [Offset; 3],
+) with scenarios {
+  with_tool(() => {
+    ingest_steps(steps, size)
+    ends = ([0, 60] + cuts.map(cut => Int(cut))).sorted()
+    var together = List<Text>()
+    for at in 1..ends.size {
+      together.append(violations(question, ends[at - 1], ends[at]))
+    }
+
+    expect together == violations(question, 0, 60)
   })
 }
