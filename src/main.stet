@@ -4,6 +4,7 @@ import cli
 import error
 import io
 import system
+import chunks/compacting
 import chunks/cutting { SampleCount }
 import chunks/store { Capture, Name }
 import index/tiling { Index }
@@ -24,10 +25,11 @@ data Options {
 type Command =
   // store a capture from a CSV file, or from -
   | ingest(capture: Name, file: cli.FileOrDash, Ingest)
-  | query(capture: Name, Query)    // list the setup and hold violations in a span
-  | list                           // describe every capture
-  | chunks(capture: Name, Chunks)  // list a capture's chunks, or look a time up
-  | export(capture: Name, Export)  // print the stored samples as CSV
+  | query(capture: Name, Query)      // list the setup and hold violations in a span
+  | compact(capture: Name, Compact)  // merge neighboring chunks into larger ones
+  | list                             // describe every capture
+  | chunks(capture: Name, Chunks)    // list a capture's chunks, or look a time up
+  | export(capture: Name, Export)    // print the stored samples as CSV
 
 data Ingest {
   thresholds: List<Text>,               // a threshold for all signals, or for one
@@ -44,6 +46,10 @@ data Query {
   edge: ActiveEdge = :rising,  // the clock edges to judge
   from: TimeText?,             // the start of the span (default: the capture's)
   to: TimeText?,               // its end, which isn't included (default: the capture's)
+}
+
+data Compact {
+  chunk_samples: SampleCount = 1_048_576,  // the most samples in a merged chunk
 }
 
 data Chunks {
@@ -117,6 +123,15 @@ fn signal_named(index: Index, name: Str) -> Size {
   index.find_signal(name) else fail error.other("the capture has no signal named {name}")
 }
 
+fn run_compact(folder: Path, name: Name, options: Compact) {
+  store.check_exists(folder, name)
+  index = store.change(folder, name, capture => {
+    compacting.compact(capture, capture.index(), options.chunk_samples)
+  })
+
+  io.write_stdout(report.capture(name, index))
+}
+
 fn run_list(folder: Path) {
   for name in store.capture_names(folder) {
     store.read(folder, name, (_, index) => io.write_stdout(report.capture(name, index)))
@@ -149,6 +164,7 @@ fn run(options: Options) -> u8 {
   match options.command {
     :ingest(name, file, ingest_options) => run_ingest(folder, name, file.path(), ingest_options)
     :query(name, query_options) => return run_query(folder, name, query_options)
+    :compact(name, compact_options) => run_compact(folder, name, compact_options)
     :list => run_list(folder)
     :chunks(name, chunks_options) => run_chunks(folder, name, chunks_options)
     :export(name, export_options) => run_export(folder, name, export_options)

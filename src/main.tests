@@ -240,3 +240,32 @@ test "the parts of a span have the same violations as the whole" (
     expect together == violations(question, 0, 60)
   })
 }
+
+test "compacting merges the neighbors that fit, and splits nothing" with scenarios {
+  with_bus(() => {
+    expect run_command("compact bus --chunk-samples {each(1, 3)}").stdout == bus_listing
+    expect run_command("compact bus --chunk-samples 4").stdout.contains("6 samples in 2 chunks")
+    expect chunks_of("bus")
+      == ["from 0ps to 40ns: 4 samples in t0ps", "from 40ns to 50.001ns: 2 samples in t40000ps"]
+    expect run_command("compact bus").stdout.contains("6 samples in 1 chunk,")
+    expect run_command("compact car") == refusal("the store has no capture named car")
+
+    // It's still known as the same capture.
+    expect run_command(ingest_bus) == CommandResult { stdout: bus_listing }
+  })
+}
+
+test "compacting changes no sample and no answer" (
+  steps: Steps,
+  size: ChunkSize,
+  max_samples: ChunkSize,
+  question: Question,
+) with scenarios {
+  with_tool(() => {
+    ingest_steps(steps, size)
+    samples = run_command("export a")
+    expect run_command("compact a --chunk-samples {2 * max_samples}").exit_code == 0
+    expect run_command("export a") == samples
+    expect query_steps(question, 0, 60).stdout == model.answer(steps, question, 0, 60)
+  })
+}

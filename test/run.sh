@@ -16,3 +16,8 @@ if (cat bus.csv; echo broken) | "$PROGRAM" --store second ingest bus - --thresho
   exit 1
 fi
 diff -r first second
+
+# Compacting leaves just the files that an ingest into one chunk would have made.
+"$PROGRAM" --store first compact bus > out
+"$PROGRAM" --store third ingest bus bus.csv --threshold 1 > out
+diff -r first third

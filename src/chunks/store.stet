@@ -61,9 +61,13 @@ fn has_capture(store: Path, name: Name) -> Bool {
   io.stat("{store}/{name}")?.kind == :folder and io.exists("{store}/{name}/{index_name}")
 }
 
+pub fn check_exists(store: Path, name: Name) {
+  if not has_capture(store, name) { fail Problem.no_capture(name) }
+}
+
 // Lends out a capture and its index. No chunk that the index lists is removed meanwhile.
 pub fn read<E>(store: Path, name: Name, use: fn(Capture, Index) fails E) {
-  if not has_capture(store, name) { fail Problem.no_capture(name) }
+  check_exists(store, name)
   capture = Capture.of(name, io.Folder.open_to_read("{store}/{name}"))
   _reading = capture.chunks.lock(shared: true)
   use(capture, capture.index())
@@ -120,6 +124,12 @@ pub fn Capture.save_chunk(self, chunk: Chunk) -> Entry {
   encoded = encoding.encode(chunk)
   @chunks.save(encoding.file_name(encoded.entry), encoded.contents)
   encoded.entry
+}
+
+pub fn Capture.read_chunk(self, entry: Entry) -> Chunk {
+  var edges = List<List<Edge>>()
+  for signal in 0..entry.edges.size { edges.push(@read_edges(entry, signal)) }
+  Chunk { span: entry.span, samples: @read_samples(entry), edges }
 }
 
 pub fn Capture.read_edges(self, entry: Entry, signal: Size) -> List<Edge> {
