@@ -1,5 +1,8 @@
 // These tests run the real main on a simulated machine.
-import server/scenarios { CommandResult, read_file, run_command, write_file }
+import server/scenarios {
+  CommandResult, check_all_or_nothing, check_concurrent, read_file_bytes, remove_file, run_command,
+  write_file,
+}
 import ./model { ChunkSize, Offset, Question, Steps }
 
 // At 1 V, the clock rises at 5, 25 and 45 ns, and the data changes at 2.5, 27.5 and 45 ns.
@@ -267,5 +270,80 @@ test "compacting changes no sample and no answer" (
     expect run_command("compact a --chunk-samples {2 * max_samples}").exit_code == 0
     expect run_command("export a") == samples
     expect query_steps(question, 0, 60).stdout == model.answer(steps, question, 0, 60)
+  })
+}
+
+// Between them, these read the index and every section of every chunk.
+fn whole_state() -> List<Text> {
+  ["chunks bus", "export bus", "{query_bus} --setup 3ns --hold 4ns"]
+}
+
+table Use  | arguments: Str {
+  replace  | "ingest bus other.csv --threshold 1 --chunk-samples 2 --replace"
+  reingest | "ingest bus bus.csv --threshold 1 --chunk-samples 4"
+  compact  | "compact bus --chunk-samples 4"
+  query    | "query bus --clock clk --data data --setup 3ns --hold 4ns"
+  export   | "export bus"
+  list     | "list"
+}
+
+test "two commands at once act as if one ran after the other" with scenarios {
+  (first, second) = (each(Use.all), each(Use.all))
+  with_bus(() => check_concurrent(first.arguments, second.arguments, reads: whole_state()))
+}
+
+test "two first ingests at once don't overwrite each other" with scenarios {
+  with_tool(
+    () => check_concurrent(ingest_bus, "ingest bus other.csv --threshold 1", reads: whole_state())
+  )
+}
+
+test "whatever fails, a new capture is stored whole or not at all" with scenarios {
+  with_tool(() => check_all_or_nothing(ingest_bus, reads: whole_state()))
+}
+
+test "whatever fails, a changed capture is the old one or the new one" with scenarios {
+  change = each(Use.replace, Use.reingest, Use.compact)
+  with_bus(() => check_all_or_nothing(change.arguments, reads: whole_state()))
+}
+
+fn path_of_chunk(time: Str) -> Text {
+  name = run_command("chunks bus --at {time}").stdout.trim().cut_last(' ').1 else panic("no chunk")
+  "traces/bus/chunks/{name}"
+}
+
+test "a damaged file gives the right answer or an error, and an ingest mends it" with scenarios {
+  with_bus(() => {
+    expected = whole_state().map(command => run_command(command))
+    path = if each(true, false) { Text("traces/bus/index") } else { path_of_chunk("20ns") }
+    original = read_file_bytes(path) else panic("it was just saved")
+    is_cut_off = each(true, false)
+    for at in 0..original.size {
+      var damaged = copy original
+      if is_cut_off { damaged.truncate(at) } else { damaged[at] ^= 4 }
+      write_file(path, damaged)
+
+      results = whole_state().map(command => run_command(command))
+      expect results != expected
+      for position, result in results {
+        if result == expected[position] { continue }
+        expect result.exit_code == 2 and result.stderr == "tracestore: \"{path}\" is damaged\n"
+        expect expected[position].stdout.starts_with(result.stdout)
+      }
+
+      // Compacting mustn't give the damage a new checksum.
+      expect run_command("compact bus") == refusal("\"{path}\" is damaged")
+    }
+
+    expect run_command("{ingest_bus} --replace").exit_code == 0
+    expect whole_state().map(command => run_command(command)) == expected
+  })
+}
+
+test "a missing chunk is an error" with scenarios {
+  with_bus(() => {
+    remove_file(path_of_chunk("20ns"))
+    result = run_command("{query_bus} --setup 0 --hold 0")
+    expect result.exit_code == 2 and result.stderr.contains("no such file")
   })
 }

@@ -76,6 +76,8 @@ pub fn read<E>(store: Path, name: Name, use: fn(Capture, Index) fails E) {
 // Makes or changes a capture, all or nothing. `build` saves any new chunks, and returns the index
 // that is to replace the old one.
 pub fn change<E>(store: Path, name: Name, build: fn(Capture) -> Index fails E) -> Index {
+  // This syncs the store's own name, in case an earlier run made it and then failed.
+  io.make_folders(store)
   folder = io.Folder.open_or_create("{store}/{name}")
   _changing = folder.lock()
   folder.make_folders(chunks_name)
