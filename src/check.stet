@@ -1,10 +1,11 @@
 // Runs a query on a stored capture.
-import io
 import chunks/store { Capture }
 import index/tiling { Index }
+import timing/margins { Limits, Verdict }
 import timing/summing { Summary }
-import timing/sweep { Query, StoredEdges, Unreadable }
+import timing/sweep { Findings, Query, StoredEdges, Unreadable }
 import waveform/edges { Edge }
+import waveform/times { Span }
 import ./report
 
 type EdgeFiles { capture: read Capture, index: read Index }
@@ -16,24 +17,28 @@ EdgeFiles is StoredEdges {
 }
 
 // Prints each violation as it's found, so that a span of any length fits in memory.
-pub fn print_violations(
-  capture: Capture,
-  index: Index,
-  query: Query,
-  print: fn([u8]) fails io.Error,
-) -> Summary {
-  var summary = Summary {}
-  with StoredEdges = EdgeFiles { capture, index } {
-    sweep.run(index, query, verdicts => {
-      var lines = ""
-      for verdict in verdicts {
-        summary.add(verdict, query.limits, index.span())
-        report.add_violations(edit lines, verdict)
+type Printer { limits: Limits, captured: Span, summary: Summary = Summary {} }
+
+Printer is Findings {
+  fn add(edit self, verdicts: [Verdict]) {
+    for verdict in verdicts {
+      @summary.add(verdict, @limits, @captured)
+      if report.violation("setup", verdict.time, verdict.setup_margin) is some(line) {
+        Console.print(line)
       }
 
-      print(lines)
-    })
+      if report.violation("hold", verdict.time, verdict.hold_margin) is some(line) {
+        Console.print(line)
+      }
+    }
+  }
+}
+
+pub fn print_violations(capture: Capture, index: Index, query: Query) -> Summary {
+  var printer = Printer { limits: query.limits, captured: index.span() }
+  with StoredEdges = EdgeFiles { capture, index }, Findings = edit printer {
+    sweep.run(index, query)
   }
 
-  summary
+  printer.summary
 }

@@ -109,11 +109,9 @@ fn run_query(folder: Path, name: Name, options: Query) -> u8 {
     clock = signal_named(index, options.clock)
     data = signal_named(index, options.data)
     query = sweep.Query { clock, data, active: options.edge, span, limits }
-    io.with_stdout(print => {
-      summary = check.print_violations(capture, index, query, print)
-      print(report.summary(summary))
-      if summary.has_violations() { exit_code = 1 }
-    })
+    summary = check.print_violations(capture, index, query)
+    io.write_stdout(report.summary(summary))
+    if summary.has_violations() { exit_code = 1 }
   })
 
   exit_code

@@ -1,7 +1,7 @@
 // The lines that the commands print.
 import chunks/encoding
 import index/tiling { Entry, Index }
-import timing/margins { Verdict }
+import timing/margins
 import timing/summing { Summary, Tally }
 import waveform/times { Span, Time }
 import waveform/volts
@@ -28,15 +28,10 @@ pub fn chunk(entry: Entry) -> Text {
   "{span_text(entry.span)}: {samples} in {encoding.file_name(entry)}\n"
 }
 
-pub fn add_violations(edit lines: Text, verdict: Verdict) {
-  add_violation(edit lines, "setup", verdict.time, verdict.setup_margin)
-  add_violation(edit lines, "hold", verdict.time, verdict.hold_margin)
-}
-
-fn add_violation(edit lines: Text, kind: Str, time: Time, margin: Int?) {
-  if margin is some(spare) and margins.is_violation(spare) {
-    lines.add("{kind} violation at {times.format(time)}, margin {times.format(spare)}\n")
-  }
+// Returns none unless the margin is a violation.
+pub fn violation(kind: Str, time: Time, margin: Int?) -> Text? {
+  if not margins.is_violation(margin) { return none }
+  "{kind} violation at {times.format(time)}, margin {times.format(try margin)}"
 }
 
 pub fn summary(found: Summary) -> Text {

@@ -48,8 +48,8 @@ pub spec fn sets_hold(verdict: Verdict, change: Int, limits: Limits) -> Bool {
 }
 
 pub fn judge(time: Time, data: [Edge], limits: Limits) -> Verdict {
-  proved require is_in_order(data)
-  claim result.time == time and is_right(result, data, limits)
+  claim result.time == time
+  claim if is_in_order(data) { is_right(result, data, limits) }
 
   before = data.partition_point(edge => edge.time <= time) - 1
   after = data.partition_point(edge => edge.time < time)

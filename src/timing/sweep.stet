@@ -2,9 +2,11 @@
 // against the data edges of that chunk and of its neighbors.
 pub module
 
+part sweep_lemmas
+
 import index/tiling { Index }
 import waveform/edges { Edge }
-import waveform/times { Span }
+import waveform/times { Span, Time }
 import ./margins { Limits, Verdict }
 
 pub type ActiveEdge = rising | falling | both
@@ -23,17 +25,122 @@ pub port StoredEdges {
   read(chunk: Size, signal: Size) -> List<Edge> fails Unreadable
 }
 
-// Calls `report` with the verdicts on the span's clock edges, in order of time, a chunk at a time.
-pub fn run<E>(index: Index, query: Query, report: fn([Verdict]) fails E) fails E | Unreadable
-    uses StoredEdges {
+pub port Findings {
+  // Takes the verdicts on one chunk's clock edges.
+  add(verdicts: [Verdict])
+}
+
+// The claims below are about a signal whose edges in each chunk are `by_chunk`. They suppose that
+// every read gave those edges, and that the index describes them.
+pub spec fn is_stored(index: Index, signal: Size, by_chunk: [List<Edge>]) -> Bool {
+  reads_gave(signal, by_chunk) and describes(index, signal, by_chunk)
+}
+
+pub spec fn reads_gave(signal: Size, by_chunk: [List<Edge>]) -> Bool {
+  every StoredEdges.read(chunk, asked) returned found {
+    if asked == signal { chunk < by_chunk.size and found == by_chunk[chunk] }
+  }
+}
+
+pub spec fn describes(index: Index, signal: Size, by_chunk: [List<Edge>]) -> Bool {
+  signal < index.signals.size
+    and by_chunk.size == index.chunks.size
+    and every chunk, found in by_chunk {
+      found.size == index.chunks[chunk].edges[signal].count
+        and margins.is_in_order(found)
+        and every edge in found {
+          index.chunks[chunk].span.start <= edge.time < index.chunks[chunk].span.end
+        }
+    }
+}
+
+pub spec fn joined(by_chunk: [List<Edge>]) -> [Edge] { by_chunk.flat_map(found => found) }
+
+// The times of the clock edges that a query asks about.
+pub spec fn asked_times(query: Query, clock: [Edge]) -> [Int] {
+  clock
+    .filter(
+      edge => query.span.start <= edge.time < query.span.end
+        and (query.active == :both or edge.is_rising == (query.active == :rising))
+    )
+    .map(edge => Int(edge.time))
+}
+
+spec fn reported_times() -> [Int] {
+  Findings.add.calls.flat_map(call => call.args.verdicts.map(verdict => Int(verdict.time)))
+}
+
+// Reports the verdicts on the span's clock edges, in order of time.
+pub fn run(index: Index, query: Query) fails Unreadable uses Findings, StoredEdges {
   require query.clock < index.signals.size, query.data < index.signals.size
+
+  // Each clock edge in the span gets one verdict, and nothing else gets one.
+  claim every clock: List<List<Edge>> {
+    if succeeds and is_stored(index, query.clock, clock) {
+      reported_times() == asked_times(query, joined(clock))
+    }
+  }
+
+  // Each verdict is right for the data edges of the whole capture.
+  claim before Findings.add(verdicts) {
+    every clock: List<List<Edge>> {
+      every data: List<List<Edge>> {
+        if is_stored(index, query.clock, clock) and is_stored(index, query.data, data) {
+          every verdict in verdicts { margins.is_right(verdict, joined(data), query.limits) }
+        }
+      }
+    }
+  }
 
   busy = chunks_with_edges(index, query.data)
   positions = index.overlapping(query.span)
-  for chunk in positions.start..positions.end { report(judge_chunk(query, busy, chunk)) }
+  proof none_asked_before(index, query, positions)
+  for chunk in positions.start..positions.end {
+    invariant every clock: List<List<Edge>> {
+      if is_stored(index, query.clock, clock) {
+        reported_times() == asked_times(query, joined(clock[..chunk]))
+      }
+    }
+
+    Findings.add(judge_chunk(index, query, busy, chunk))
+    prove every clock: List<List<Edge>> {
+      if chunk < clock.size {
+        asked_times(query, joined(clock[..chunk + 1]))
+          == asked_times(query, joined(clock[..chunk])) + asked_times(query, clock[chunk])
+      }
+    } by {
+      one_more_chunk(query, clock, chunk)
+    }
+  }
+}
+
+// Splitting a span in two splits its clock edges, with none lost or repeated.
+pub proof fn a_split_asks_the_same(index: Index, query: Query, clock: [List<Edge>], middle: Time) {
+  require describes(index, query.clock, clock), query.span.start <= middle <= query.span.end
+  claim asked_times(query, joined(clock))
+    == asked_times(Query { ..query, span: Span { ..query.span, end: middle } }, joined(clock))
+      + asked_times(Query { ..query, span: Span { ..query.span, start: middle } }, joined(clock))
+
+  joined_is_in_order(index, query.clock, clock, clock.size)
+  split_in_order(query, joined(clock), middle)
+}
+
+spec fn lists_busy_chunks(index: Index, signal: Size, busy: [Size]) -> Bool {
+  signal < index.signals.size
+    and (every later in 0..busy.size {
+      every earlier in 0..later { busy[earlier] < busy[later] }
+    })
+    and (every chunk in busy {
+      chunk < index.chunks.size and index.chunks[chunk].edges[signal].count > 0
+    })
+    and every chunk, entry in index.chunks {
+      if entry.edges[signal].count > 0 { busy.has(chunk) }
+    }
 }
 
 fn chunks_with_edges(index: Index, signal: Size) -> List<Size> {
+  claim lists_busy_chunks(index, signal, result)
+
   var busy = List<Size>()
   for chunk, entry in index.chunks {
     if entry.edges[signal].count > 0 { busy.push(chunk) }
@@ -42,13 +149,41 @@ fn chunks_with_edges(index: Index, signal: Size) -> List<Size> {
   busy
 }
 
-fn judge_chunk(query: Query, busy: [Size], chunk: Size) -> List<Verdict> {
-  clock = StoredEdges.read(chunk, query.clock).filter(edge => is_selected(edge, query))
-  if clock.is_empty() { return [] }
+fn judge_chunk(index: Index, query: Query, busy: [Size], chunk: Size) -> List<Verdict> {
+  proved require lists_busy_chunks(index, query.data, busy), chunk < index.chunks.size
+  claim every clock: List<List<Edge>> {
+    if succeeds and is_stored(index, query.clock, clock) {
+      result.map(verdict => Int(verdict.time)) == asked_times(query, clock[chunk])
+    }
+  }
 
-  var data = List<Edge>()
-  for near in neighborhood(busy, chunk) { data.append(StoredEdges.read(near, query.data)) }
-  clock.map(edge => margins.judge(edge.time, data, query.limits))
+  claim every clock: List<List<Edge>> {
+    every data: List<List<Edge>> {
+      if succeeds and is_stored(index, query.clock, clock) and is_stored(index, query.data, data) {
+        every verdict in result { margins.is_right(verdict, joined(data), query.limits) }
+      }
+    }
+  }
+
+  clock_edges = StoredEdges.read(chunk, query.clock).filter(edge => is_selected(edge, query))
+  if clock_edges.is_empty() { return [] }
+
+  near = neighborhood(busy, chunk)
+  data_edges = read_all(near, query.data)
+  verdicts = clock_edges.map(edge => margins.judge(edge.time, data_edges, query.limits))
+  prove every data: List<List<Edge>> {
+    if is_stored(index, query.data, data) {
+      every verdict in verdicts {
+        if index.chunks[chunk].span.start <= verdict.time < index.chunks[chunk].span.end {
+          margins.is_right(verdict, joined(data), query.limits)
+        }
+      }
+    }
+  } by {
+    neighbors_are_enough(index, query, busy, chunk, near, data, verdicts)
+  }
+
+  verdicts
 }
 
 fn is_selected(edge: Edge, query: Query) -> Bool {
@@ -62,7 +197,47 @@ fn is_selected(edge: Edge, query: Query) -> Bool {
 // Of the `busy` chunks, returns this one and the nearest on each side of it. However long a window
 // is, the nearest data edges are in those.
 fn neighborhood(busy: [Size], chunk: Size) -> [Size] {
+  proved require is_ascending(busy)
+  claim is_neighborhood(result, busy, chunk)
+
   earlier_count = busy.partition_point(each => each < chunk)
   first_later = busy.partition_point(each => each <= chunk)
   busy[max(earlier_count - 1, 0)..min(first_later + 1, busy.size)]
+}
+
+spec fn is_ascending(chunks: [Size]) -> Bool {
+  every later in 0..chunks.size {
+    every earlier in 0..later { chunks[earlier] < chunks[later] }
+  }
+}
+
+// A busy chunk is only left out if one that's kept lies between it and `chunk`.
+spec fn is_neighborhood(near: [Size], busy: [Size], chunk: Size) -> Bool {
+  is_ascending(near) and (every kept in near { busy.has(kept) }) and every other in busy {
+    near.has(other)
+      or (near.size > 0 and (other < near[0] < chunk or chunk < near[near.size - 1] < other))
+  }
+}
+
+spec fn gathered(chunks: [Size], by_chunk: [List<Edge>]) -> [Edge] {
+  last = chunks.last() else return []
+  gathered(chunks[..chunks.size - 1], by_chunk)
+    + if last < by_chunk.size { by_chunk[last] } else { [] }
+}
+
+fn read_all(chunks: [Size], signal: Size) -> List<Edge> {
+  claim every by_chunk: List<List<Edge>> {
+    if succeeds and reads_gave(signal, by_chunk) { result == gathered(chunks, by_chunk) }
+  }
+
+  var found = List<Edge>()
+  for at, chunk in chunks {
+    invariant every by_chunk: List<List<Edge>> {
+      if reads_gave(signal, by_chunk) { found == gathered(chunks[..at], by_chunk) }
+    }
+
+    found.append(StoredEdges.read(chunk, signal))
+  }
+
+  found
 }

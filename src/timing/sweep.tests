@@ -26,18 +26,19 @@ fn FakeEdges.index(self) -> Index {
   Index.of(signals, chunks, 0) else panic("these tile")
 }
 
+type Collected { verdicts: List<Verdict> = [] }
+
+Collected is Findings {
+  fn add(edit self, verdicts: [Verdict]) { @verdicts.extend(verdicts) }
+}
+
 // Returns each clock edge's time and margins, for limits of 10 ps.
 fn sweep(index: Index, start: Int, end: Int) -> List<(Int, Int?, Int?)> {
   limits = Limits { setup: 10, hold: 10 }
   query = Query { clock: 0, data: 1, active: :rising, span: Span { start, end }, limits }
-  var found = List<(Int, Int?, Int?)>()
-  run(index, query, verdicts => {
-    for verdict in verdicts {
-      found.push((verdict.time, verdict.setup_margin, verdict.hold_margin))
-    }
-  })
-
-  found
+  var found = Collected {}
+  with Findings = edit found { run(index, query) }
+  found.verdicts.map(verdict => (Int(verdict.time), verdict.setup_margin, verdict.hold_margin))
 }
 
 test "a window that straddles two chunks is judged once, with both"
