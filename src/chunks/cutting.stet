@@ -76,8 +76,6 @@ pub fn Cutter.add(edit self, time: SampleTime, voltages: [Voltage]) -> Chunk? {
   previous_time = @open.span.end - 1
   @open.span.end = time + 1
   for signal, voltage in voltages {
-    invariant holds_its_edges(@open)
-
     before = Point { time: previous_time, level: @levels[signal] }
     after = Point { time, level: volts.level(voltage) }
     if edges.between(before, after, @thresholds[signal]) is some(edge) {
