@@ -9,3 +9,4 @@ folder src/timing restricted
 limits src/main.stet
   may read args
   may edit $--store, traces
+  only src/chunks/ may use files except files.read
