@@ -23,3 +23,25 @@ SPEC.md leaves these open. Each says what the program does for now.
 6. Compacting changes no sample and no answer.
 7. A crash, a full disk or a second command never costs me a stored capture, and a damaged file
    gives me an error and never a wrong answer.
+
+## Other rules
+- A signal is high at its threshold and above. A sample that only touches the threshold from below
+  gives a rising and a falling edge at the same time.
+- A limit that's met exactly isn't violated.
+- A clock edge has at most one violation of each kind, for the nearest data edge on that side.
+- Data edges outside the span still count against the clock edges inside it.
+- The summary gives the worst margins even if they're positive, and the earliest of equal ones.
+  There's no margin on a side where the data never changes in the capture.
+- A span may reach outside the capture, or be empty. If it has no clock edges, the query says that
+  it judged 0, and exits with 0.
+- The clock and the data have to be different signals.
+- A capture runs from its first sample to 1 ps after its last. A chunk starts at its first sample.
+- A CSV's times are rounded to the nearest picosecond, and then have to go up. A time on the command
+  line has to be whole picoseconds. Blank lines after the header are skipped, and one bad line
+  refuses the whole capture.
+- A capture's name has only ASCII letters, digits, `_`, `-` and dots, and doesn't start with a dot.
+- Compacting only merges chunks. To make them smaller, ingest the capture again.
+- Reading goes on during an ingest or a compaction, and sees the old capture. That change then waits
+  for those readers before it removes the old chunks.
+- A command only notices damage in the parts that it reads. A query that meets some may have printed
+  violations already, and prints no summary. `ingest --replace` mends a damaged capture.
