@@ -3,7 +3,7 @@ import server/scenarios {
   CommandResult, check_all_or_nothing, check_concurrent, read_file_bytes, remove_file, run_command,
   write_file,
 }
-import ./model { ChunkSize, Offset, Question, Steps }
+import ./model { ChunkSize, Offset, Question }
 
 // At 1 V, the clock rises at 5, 25 and 45 ns, and the data changes at 2.5, 27.5 and 45 ns.
 const bus_csv = """
@@ -196,51 +196,92 @@ test "the longest limits don't overflow, and their windows are counted as incomp
   })
 }
 
-fn ingest_steps(steps: Steps, size: ChunkSize) {
-  command = "ingest a - --threshold 2 --chunk-samples {size}"
-  expect run_command(command, input: model.csv(steps)).exit_code == 0
+// At their own thresholds, `clk` rises at 8 and 28 ns, and `d0` changes at 7.5 and 32.5 ns.
+const wide_csv = """
+  time,d1,d0,enable,clk
+  0,5,-2,0,0
+  10,0,0,5,1.25
+  20,5,0,5,0
+  30,0,0,0,1.25
+  40,5,-2,0,1.25
+  """
+
+test "a query uses the signals that it names, each at its own threshold" with scenarios {
+  with_tool(() => {
+    // A signal's own threshold beats the default wherever it stands, and the later of two counts.
+    thresholds =
+      "--threshold clk=3 --threshold 9 --threshold d0=-0.5 --threshold clk=1 --threshold 2.5"
+    command = "ingest a - --time-unit ns {thresholds} --chunk-samples {each(1, 2, 5)}"
+    expect run_command(command, input: wide_csv).exit_code == 0
+
+    stdout = """
+      setup violation at 8ns, margin -500ps
+      hold violation at 28ns, margin -1.5ns
+      clock edges judged: 2
+      setup: 1 violation, worst margin -500ps at 8ns
+      hold: 1 violation, worst margin -1.5ns at 28ns
+
+      """
+    expect run_command("query a --clock clk --data d0 --setup 1ns --hold 6ns")
+      == CommandResult { exit_code: 1, stdout }
+  })
 }
 
-fn query_steps(question: Question, from: Offset, to: Offset) -> CommandResult {
-  run_command("query a {model.arguments(question, from, to)}")
+fn expect_stored(result: CommandResult, capture: model.Capture) {
+  expect result.exit_code == 0 and result.stdout.cut('\n').1 == model.signal_listing(capture)
+  expect run_command("export a") == CommandResult { stdout: model.csv(capture) }
+}
+
+fn ingest_model(capture: model.Capture, size: ChunkSize) {
+  command = "ingest a - {model.threshold_arguments(capture)} --chunk-samples {size}"
+  expect_stored(run_command(command, input: model.csv(capture)), capture)
+}
+
+fn query_model(
+  capture: model.Capture,
+  question: Question,
+  from: Offset,
+  to: Offset,
+) -> CommandResult {
+  run_command("query a {model.arguments(capture, question, from, to)}")
 }
 
 test "a query matches the model, wherever the chunks were cut" (
-  steps: Steps,
+  capture: model.Capture,
   size: ChunkSize,
   question: Question,
   ends: [Offset; 2],
 ) with scenarios {
   with_tool(() => {
-    ingest_steps(steps, size)
+    ingest_model(capture, size)
     for (from, to) in [(min(ends[0], ends[1]), max(ends[0], ends[1])), (0, 60)] {
-      stdout = model.answer(steps, question, from, to)
+      stdout = model.answer(capture, question, from, to)
       exit_code = Int(stdout.contains("violation at"))
-      expect query_steps(question, from, to) == CommandResult { exit_code, stdout }
+      expect query_model(capture, question, from, to) == CommandResult { exit_code, stdout }
     }
   })
 }
 
-fn violations(question: Question, from: Offset, to: Offset) -> List<Text> {
-  stdout = query_steps(question, from, to).stdout
+fn violations(capture: model.Capture, question: Question, from: Offset, to: Offset) -> List<Text> {
+  stdout = query_model(capture, question, from, to).stdout
   stdout.lines().filter(line => line.contains("violation at")).map(line => Text(line))
 }
 
 test "the parts of a span have the same violations as the whole" (
-  steps: Steps,
+  capture: model.Capture,
   size: ChunkSize,
   question: Question,
   cuts: [Offset; 3],
 ) with scenarios {
   with_tool(() => {
-    ingest_steps(steps, size)
+    ingest_model(capture, size)
     ends = ([0, 60] + cuts.map(cut => Int(cut))).sorted()
     var together = List<Text>()
     for at in 1..ends.size {
-      together.append(violations(question, ends[at - 1], ends[at]))
+      together.append(violations(capture, question, ends[at - 1], ends[at]))
     }
 
-    expect together == violations(question, 0, 60)
+    expect together == violations(capture, question, 0, 60)
   })
 }
 
@@ -259,17 +300,15 @@ test "compacting merges the neighbors that fit, and splits nothing" with scenari
 }
 
 test "compacting changes no sample and no answer" (
-  steps: Steps,
+  capture: model.Capture,
   size: ChunkSize,
   max_samples: ChunkSize,
   question: Question,
 ) with scenarios {
   with_tool(() => {
-    ingest_steps(steps, size)
-    samples = run_command("export a")
-    expect run_command("compact a --chunk-samples {2 * max_samples}").exit_code == 0
-    expect run_command("export a") == samples
-    expect query_steps(question, 0, 60).stdout == model.answer(steps, question, 0, 60)
+    ingest_model(capture, size)
+    expect_stored(run_command("compact a --chunk-samples {2 * max_samples}"), capture)
+    expect query_model(capture, question, 0, 60).stdout == model.answer(capture, question, 0, 60)
   })
 }
 

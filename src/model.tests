@@ -1,51 +1,98 @@
 // A slow and obvious version of a query, which knows nothing of chunks and calls none of the
-// program's code. Times are in picoseconds, and both thresholds are 2 V.
+// program's code. Times are in picoseconds.
 
 // With so few values, ties are common, and so are windows that cover several chunks.
 type Gap = Int where 1 <= it <= 6
 type Volts = Int where 0 <= it <= 4
+type Threshold = Int where 1 <= it <= 3
 type Limit = Int where 0 <= it <= 12
+type Pick = Int where 0 <= it <= 3
 pub type Offset = Int where 0 <= it <= 60
 pub type ChunkSize = Int where 1 <= it <= 5
 
-pub data Step { gap: Gap, clock: Volts, data: Volts }
-pub type Steps = List<Step> where 1 <= it.size <= 24
+// A capture has a signal for each threshold, and any further volts in its steps are left out.
+data Step { gap: Gap, volts: [Volts; 4] }
+type Steps = List<Step> where 1 <= it.size <= 24
+type Thresholds = List<Threshold> where 2 <= it.size <= 4
+pub data Capture { thresholds: Thresholds, steps: Steps }
+
 pub type Direction = rising | falling | both
-pub data Question { setup: Limit, hold: Limit, direction: Direction }
+pub data Question { clock: Pick, data: Pick, setup: Limit, hold: Limit, direction: Direction }
 
 const origin = -20
+
+// These aren't in order, and only an exact match tells them apart.
+const names: List<Text> = ["d10", "d1", "clk", "D1"]
 
 fn sample_times(steps: [Step]) -> List<Int> {
   List.filled_by(steps.size, at => origin + steps[..at + 1].sum(step => step.gap))
 }
 
-pub fn csv(steps: [Step]) -> Text {
-  var text = "time,clk,data\n"
-  for at, time in sample_times(steps) {
-    text.add("{time}e-12,{steps[at].clock},{steps[at].data}\n")
+// Its times are in seconds, written as an export writes them.
+pub fn csv(capture: Capture) -> Text {
+  width = capture.thresholds.size
+  var text = "time,{names[..width].join(",")}\n"
+  for at, time in sample_times(capture.steps) {
+    sign = if time < 0 { "-" } else { "" }
+    text.add(if time == 0 { "0" } else { "{sign}0.{time.abs().zero_pad(12).trim_end_chars("0")}" })
+    for volts in capture.steps[at].volts[..width] { text.add(",{volts}") }
+    text.add("\n")
   }
 
   text
 }
 
-pub fn arguments(question: Question, from: Offset, to: Offset) -> Text {
-  "--clock clk --data data --setup {question.setup}ps --hold {question.hold}ps"
+// The first signal's threshold is the default. The others are named where they differ from it.
+pub fn threshold_arguments(capture: Capture) -> Text {
+  var text = "--threshold {capture.thresholds[0]}"
+  for signal, volts in capture.thresholds {
+    if volts != capture.thresholds[0] { text = "--threshold {names[signal]}={volts} {text}" }
+  }
+
+  text
+}
+
+// Returns the positions of the clock and the data, which can be any two different signals.
+fn signals(capture: Capture, question: Question) -> (Int, Int) {
+  width = capture.thresholds.size
+  clock = question.clock % width
+  (clock, (clock + 1 + question.data % (width - 1)) % width)
+}
+
+pub fn arguments(capture: Capture, question: Question, from: Offset, to: Offset) -> Text {
+  (clock, data) = signals(capture, question)
+  "--clock {names[clock]} --data {names[data]} --setup {question.setup}ps --hold {question.hold}ps"
     + " --edge {question.direction.name} --from {origin + from}ps --to {origin + to}ps"
 }
 
-fn crossings(times: [Int], volts: [Int], direction: Direction) -> List<Int> {
+fn crossings(capture: Capture, signal: Int, direction: Direction) -> List<Int> {
+  times = sample_times(capture.steps)
+  threshold = capture.thresholds[signal]
   var found = List<Int>()
   for at in 1..times.size {
-    (before, after) = (volts[at - 1], volts[at])
-    rises = before < 2 <= after and direction != :falling
-    falls = after < 2 <= before and direction != :rising
+    (before, after) = (capture.steps[at - 1].volts[signal], capture.steps[at].volts[signal])
+    rises = before < threshold <= after and direction != :falling
+    falls = after < threshold <= before and direction != :rising
     if rises or falls {
-      delay = F64((times[at] - times[at - 1]) * (2 - before)) / F64(after - before)
+      delay = F64((times[at] - times[at - 1]) * (threshold - before)) / F64(after - before)
       found.push(times[at - 1] + (delay.round().to_int() else panic("it's small")))
     }
   }
 
   found
+}
+
+// Returns the lines that describe the signals, after an ingest or a compaction.
+pub fn signal_listing(capture: Capture) -> Text {
+  var text = ""
+  for signal, volts in capture.thresholds {
+    count = crossings(capture, signal, :both).size
+    text.add(
+      "  {names[signal]}: {count} {if count == 1 { "edge" } else { "edges" }} at {volts} V\n"
+    )
+  }
+
+  text
 }
 
 // `margins` has each margin with its clock edge's time.
@@ -57,10 +104,11 @@ fn tally(margins: [(Int, Int)]) -> Text {
 }
 
 // Returns all that the query should print.
-pub fn answer(steps: [Step], question: Question, from: Offset, to: Offset) -> Text {
-  times = sample_times(steps)
-  changes = crossings(times, steps.map(step => Int(step.data)), :both)
-  clock = crossings(times, steps.map(step => Int(step.clock)), question.direction)
+pub fn answer(capture: Capture, question: Question, from: Offset, to: Offset) -> Text {
+  times = sample_times(capture.steps)
+  (clock_signal, data_signal) = signals(capture, question)
+  changes = crossings(capture, data_signal, :both)
+  clock = crossings(capture, clock_signal, question.direction)
     .filter(time => origin + from <= time < origin + to)
 
   var text = "", setups = List<(Int, Int)>(), holds = List<(Int, Int)>()
