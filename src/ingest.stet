@@ -54,6 +54,18 @@ pub fn save_chunks(capture: Capture, take input: io.Reader, settings: Settings) 
   var cutter: Cutter? = none, entries = List<Entry>()
   var hasher = SampleHasher {}
   input.each_line(line => {
+    invariant if cutter is some(started) {
+      started.open.edges.size == signals.size
+        and tiling.tiles(
+          entries,
+          (entries.first()?.span.start else started.open.span.start),
+          started.open.span.start,
+          signals.size,
+        )
+    } else {
+      entries.size == 0
+    }
+
     line_number += 1
     if line.trim().is_empty() { return }
     time = rows.read(line) catch e { fail Problem.bad_line(line_number, e) }
@@ -68,7 +80,7 @@ pub fn save_chunks(capture: Capture, take input: io.Reader, settings: Settings) 
 
   last = (cutter else fail Problem.no_samples).finish()
   entries.push(capture.save_chunk(last))
-  Index.of(signals, entries, hasher.digest()) else panic("a Cutter's chunks tile")
+  Index(signals, entries, hasher.digest())
 }
 
 type SampleHasher { state: xxh.Xxh64 = xxh.Xxh64.new(), row: List<u8> = [] }

@@ -7,19 +7,29 @@ import ./store { Capture }
 
 // Saves the merged chunks, and returns their index. A chunk that isn't merged keeps its file.
 pub fn compact(capture: Capture, index: Index, max_samples: SampleCount) -> Index {
-  var entries = List<Entry>(), rest = index.chunks[..]
-  while not rest.is_empty() {
-    size = run_size(rest, max_samples)
-    entries.push(if size == 1 { rest[0] } else { merge(capture, rest[..size]) })
-    rest = rest[size..]
+  claim if succeeds {
+    result.span() == index.span() and result.signals == index.signals
   }
 
-  Index.of(index.signals, entries, index.samples_hash) else panic("runs of chunks that tile, tile")
+  var entries = List<Entry>(), done = 0
+  while done < index.chunks.size {
+    invariant 0 <= done <= index.chunks.size and (done == 0) == (entries.size == 0)
+    invariant if done > 0 {
+      tiling.tiles(entries, index.span().start, index.chunks[done - 1].span.end, index.signals.size)
+    }
+
+    run = index.chunks[done..][..run_size(index.chunks[done..], max_samples)]
+    entries.push(if run.size == 1 { run[0] } else { merge(capture, run) })
+    done += run.size
+  }
+
+  Index(index.signals, entries, index.samples_hash)
 }
 
 // Returns how many chunks from the start fit in one. A chunk is never split, so that's at least 1.
 fn run_size(entries: [Entry], max_samples: SampleCount) -> Size {
   require entries.size > 0
+  claim 1 <= result <= entries.size
 
   var size = 1, room = max_samples - entries[0].samples.count
   while size < entries.size and entries[size].samples.count <= room {
@@ -31,13 +41,28 @@ fn run_size(entries: [Entry], max_samples: SampleCount) -> Size {
 }
 
 fn merge(capture: Capture, run: [Entry]) -> Entry {
+  proved require run.size > 0
+  proved require tiling.tiles(run, run[0].span.start, run[run.size - 1].span.end, run[0].edges.size)
+  claim if succeeds {
+    result.span.start == run[0].span.start
+      and result.span.end == run[run.size - 1].span.end
+      and result.span.start < result.span.end
+      and result.edges.size == run[0].edges.size
+  }
+
   var merged = capture.read_chunk(run[0])
-  for entry in run[1..] { extend(edit merged, capture.read_chunk(entry)) }
+  for at in 1..run.size {
+    invariant merged.span.start == run[0].span.start and merged.span.end == run[at - 1].span.end
+    invariant merged.span.start < merged.span.end and merged.edges.size == run[0].edges.size
+
+    extend(edit merged, capture.read_chunk(run[at]))
+  }
+
   capture.save_chunk(merged)
 }
 
 fn extend(edit chunk: Chunk, next: Chunk) {
-  require chunk.span.end == next.span.start, chunk.edges.size == next.edges.size
+  proved require chunk.span.end == next.span.start, chunk.edges.size == next.edges.size
   claim chunk.span.start == old chunk.span.start and chunk.span.end == next.span.end
   claim chunk.samples.times == old chunk.samples.times + next.samples.times
   claim chunk.samples.voltages == old chunk.samples.voltages + next.samples.voltages

@@ -41,6 +41,7 @@ pub fn Cutter.new(
 ) -> Cutter {
   require voltages.size == thresholds.size
   claim result.open.span.start == time and result.open.span.end == time + 1
+  claim result.open.edges.size == thresholds.size
 
   Cutter {
     thresholds: thresholds.map(volts.level),
@@ -61,7 +62,7 @@ fn chunk_of_one(time: SampleTime, voltages: [Voltage], take edges: List<List<Edg
 // Adds the next sample. If the open chunk was full, it's returned, and this sample opens another.
 pub fn Cutter.add(edit self, time: SampleTime, voltages: [Voltage]) -> Chunk? {
   require time >= @open.span.end, voltages.size == @thresholds.size
-  claim @open.span.end == time + 1
+  claim @open.span.end == time + 1 and @open.edges.size == old @open.edges.size
   claim if result is none { @open.span.start == old @open.span.start }
 
   // The full chunk and the new one cover the time so far, with no gap and no overlap.
@@ -69,6 +70,7 @@ pub fn Cutter.add(edit self, time: SampleTime, voltages: [Voltage]) -> Chunk? {
     full.span.start == old @open.span.start
       and full.span.start < full.span.end
       and full.span.end == @open.span.start
+      and full.edges.size == @open.edges.size
   }
 
   claim if result is some(full) { holds_its_edges(full) }

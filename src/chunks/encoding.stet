@@ -22,7 +22,7 @@ SavedSamples is Bytes { is_saved = true }
 pub data Encoded { contents: List<u8>, entry: Entry }
 
 pub fn encode(chunk: Chunk) -> Encoded {
-  claim result.entry.span == chunk.span
+  claim result.entry.span == chunk.span and result.entry.edges.size == chunk.edges.size
 
   var contents = List<u8>()
   edges = chunk.edges.map(found => {

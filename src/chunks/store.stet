@@ -123,12 +123,20 @@ pub fn Capture.index(self) -> Index {
 }
 
 pub fn Capture.save_chunk(self, chunk: Chunk) -> Entry {
+  claim if succeeds {
+    result.span == chunk.span and result.edges.size == chunk.edges.size
+  }
+
   encoded = encoding.encode(chunk)
   @chunks.save(encoding.file_name(encoded.entry), encoded.contents)
   encoded.entry
 }
 
 pub fn Capture.read_chunk(self, entry: Entry) -> Chunk {
+  claim if succeeds {
+    result.span == entry.span and result.edges.size == entry.edges.size
+  }
+
   var edges = List<List<Edge>>()
   for signal in 0..entry.edges.size { edges.push(@read_edges(entry, signal)) }
   Chunk { span: entry.span, samples: @read_samples(entry), edges }

@@ -27,13 +27,23 @@ pub type Index {
 
 pub Index is Bytes { is_saved = true }
 
-// Returns none unless the chunks tile a span of time, and have a section for each signal.
-pub fn Index.of(take signals: List<Signal>, take chunks: List<Entry>, samples_hash: u64) -> Index? {
-  if chunks.is_empty() { return none }
-  for at, chunk in chunks {
-    if chunk.span.start >= chunk.span.end or chunk.edges.size != signals.size { return none }
-    if at > 0 and chunks[at - 1].span.end != chunk.span.start { return none }
-  }
+// Whether the chunks cover the time from `start` to `end`, with no gap and no overlap, and each has
+// a section for every signal.
+pub spec fn tiles(chunks: [Entry], start: Int, end: Int, signal_count: Int) -> Bool {
+  (if chunks.size == 0 {
+    start == end
+  } else {
+    chunks[0].span.start == start and chunks[chunks.size - 1].span.end == end
+  })
+    and (every at in 1..chunks.size { chunks[at - 1].span.end == chunks[at].span.start })
+    and every chunk in chunks {
+      chunk.span.start < chunk.span.end and chunk.edges.size == signal_count
+    }
+}
+
+pub fn Index.new(take signals: List<Signal>, take chunks: List<Entry>, samples_hash: u64) -> Index {
+  proved require chunks.size > 0
+  proved require tiles(chunks, chunks[0].span.start, chunks[chunks.size - 1].span.end, signals.size)
 
   Index { signals, chunks, samples_hash }
 }

@@ -9,16 +9,7 @@ fn entry(start: Time, end: Time) -> Entry {
   }
 }
 
-fn sample_index() -> Index {
-  Index.of([], [entry(-5, 10), entry(10, 11), entry(11, 30)], 0) else panic("these tile")
-}
-
-test "chunks with a gap, an overlap or no length make no index" {
-  expect Index.of([], [entry(0, 10), entry(each(9, 11), 20)], 0) is none
-  expect Index.of([], [entry(0, 10), entry(10, 10)], 0) is none
-  expect Index.of([], [], 0) is none
-  expect Index.of([Signal { name: "clk", threshold: 0 }], [entry(0, 10)], 0) is none
-}
+fn sample_index() -> Index { Index([], [entry(-5, 10), entry(10, 11), entry(11, 30)], 0) }
 
 test "a time on a boundary belongs to the later chunk" {
   index = sample_index()
@@ -39,13 +30,14 @@ test "a span overlaps the chunks that hold its times" {
 data Unchecked { signals: List<Signal>, chunks: List<Entry>, samples_hash: u64 }
 Unchecked is Bytes
 
-test "a saved index is only read if its chunks tile" {
-  second_start = each(9, 10, 11)
-  saved = Unchecked {
-    signals: [],
-    chunks: [entry(0, 10), entry(second_start, 20)],
-    samples_hash: 0,
-  }
+fn read_back(signals: [Signal], chunks: [Entry]) -> Index? {
+  bytes.try_decode<Index>(bytes.encode(Unchecked { signals, chunks, samples_hash: 0 }))
+}
 
-  expect (bytes.try_decode<Index>(bytes.encode(saved)) is not none) == (second_start == 10)
+test "a saved index is only read if its chunks tile" {
+  expect read_back([], [entry(0, 10), entry(10, 20)]) is not none
+  expect read_back([], [entry(0, 10), entry(each(9, 11), 20)]) is none
+  expect read_back([], [entry(0, 10), entry(10, 10)]) is none
+  expect read_back([], []) is none
+  expect read_back([Signal { name: "clk", threshold: 0 }], [entry(0, 10)]) is none
 }

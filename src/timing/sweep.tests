@@ -23,7 +23,7 @@ fn FakeEdges.index(self) -> Index {
   })
 
   signals = [Signal { name: "clock", threshold: 0 }, Signal { name: "data", threshold: 0 }]
-  Index.of(signals, chunks, 0) else panic("these tile")
+  Index(signals, chunks, 0)
 }
 
 type Collected { verdicts: List<Verdict> = [] }
