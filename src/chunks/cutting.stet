@@ -14,6 +14,16 @@ pub data Samples { times: List<Time>, voltages: List<Voltage> }
 // picosecond after its last sample. `edges` has a list for each signal, in order of time.
 pub data Chunk { span: Span, samples: Samples, edges: List<List<Edge>> }
 
+pub spec fn is_sound(chunk: Chunk) -> Bool {
+  chunk.span.start < chunk.span.end
+    and (every time in chunk.samples.times { chunk.span.start <= time < chunk.span.end })
+    and (every at in 1..chunk.samples.times.size {
+      chunk.samples.times[at - 1] < chunk.samples.times[at]
+    })
+    and chunk.samples.voltages.size == chunk.samples.times.size * chunk.edges.size
+    and every found in chunk.edges { edges.are_sound(found, chunk.span) }
+}
+
 // A sample needs a picosecond after it, for its chunk to end at.
 pub type SampleTime = Int where -times.max_time <= it < times.max_time
 
@@ -23,14 +33,12 @@ pub type Cutter {
   levels: List<Level>,  // of the latest sample
   pub readonly open: Chunk,
 }
-  claim @open.span.start < @open.span.end
-  claim holds_its_edges(@open)
-
-spec fn holds_its_edges(chunk: Chunk) -> Bool {
-  every found in chunk.edges {
-    every edge in found { chunk.span.start <= edge.time < chunk.span.end }
+  claim is_sound(@open) and @open.samples.times.last() == @open.span.end - 1
+  claim @thresholds.size == @open.edges.size and @levels.size == @open.edges.size
+  // A signal's latest edge leads to the side that it's on now.
+  claim every signal, found in @open.edges {
+    if found.last() is some(edge) { edge.is_rising == (@levels[signal] >= @thresholds[signal]) }
   }
-}
 
 // Starts at a capture's first sample.
 pub fn Cutter.new(
@@ -73,7 +81,7 @@ pub fn Cutter.add(edit self, time: SampleTime, voltages: [Voltage]) -> Chunk? {
       and full.edges.size == @open.edges.size
   }
 
-  claim if result is some(full) { holds_its_edges(full) }
+  claim if result is some(full) { is_sound(full) }
 
   previous_time = @open.span.end - 1
   @open.span.end = time + 1

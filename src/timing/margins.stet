@@ -13,12 +13,6 @@ pub data Verdict { time: Time, setup_margin: Int?, hold_margin: Int? }
 
 pub fn is_violation(margin: Int?) -> Bool { margin is some(spare) and spare < 0 }
 
-pub spec fn is_in_order(found: [Edge]) -> Bool {
-  every later in 0..found.size {
-    every earlier in 0..later { found[earlier].time <= found[later].time }
-  }
-}
-
 // Each margin is the least that any data edge on its side leaves. An edge at the very time of the
 // clock's is on both sides.
 pub spec fn is_right(verdict: Verdict, data: [Edge], limits: Limits) -> Bool {
@@ -49,7 +43,7 @@ pub spec fn sets_hold(verdict: Verdict, change: Int, limits: Limits) -> Bool {
 
 pub fn judge(time: Time, data: [Edge], limits: Limits) -> Verdict {
   claim result.time == time
-  claim if is_in_order(data) { is_right(result, data, limits) }
+  claim if edges.is_in_order(data) { is_right(result, data, limits) }
 
   before = data.partition_point(edge => edge.time <= time) - 1
   after = data.partition_point(edge => edge.time < time)

@@ -47,7 +47,7 @@ pub spec fn describes(index: Index, signal: Size, by_chunk: [List<Edge>]) -> Boo
     and by_chunk.size == index.chunks.size
     and every chunk, found in by_chunk {
       found.size == index.chunks[chunk].edges[signal].count
-        and margins.is_in_order(found)
+        and edges.is_in_order(found)
         and every edge in found {
           index.chunks[chunk].span.start <= edge.time < index.chunks[chunk].span.end
         }

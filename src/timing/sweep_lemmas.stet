@@ -45,7 +45,7 @@ proof fn none_asked_before(index: Index, query: Query, positions: tiling.Positio
 
 proof fn joined_is_in_order(index: Index, signal: Size, by_chunk: [List<Edge>], count: Int) {
   require describes(index, signal, by_chunk), 0 <= count <= by_chunk.size
-  claim margins.is_in_order(joined(by_chunk[..count]))
+  claim edges.is_in_order(joined(by_chunk[..count]))
   claim every edge in joined(by_chunk[..count]) {
     count > 0 and edge.time < index.chunks[count - 1].span.end
   }
@@ -59,7 +59,7 @@ proof fn joined_is_in_order(index: Index, signal: Size, by_chunk: [List<Edge>], 
 }
 
 proof fn split_in_order(query: Query, clock: [Edge], middle: Time) {
-  require margins.is_in_order(clock), query.span.start <= middle <= query.span.end
+  require edges.is_in_order(clock), query.span.start <= middle <= query.span.end
   claim asked_times(query, clock)
     == asked_times(Query { ..query, span: Span { ..query.span, end: middle } }, clock)
       + asked_times(Query { ..query, span: Span { ..query.span, start: middle } }, clock)
@@ -101,7 +101,7 @@ proof fn joined_members(by_chunk: [List<Edge>]) {
 proof fn gathered_is_in_order(index: Index, signal: Size, chunks: [Size], by_chunk: [List<Edge>]) {
   require describes(index, signal, by_chunk), is_ascending(chunks)
   require every chunk in chunks { chunk < by_chunk.size }
-  claim margins.is_in_order(gathered(chunks, by_chunk))
+  claim edges.is_in_order(gathered(chunks, by_chunk))
 
   if chunks.size > 0 {
     earlier = chunks[..chunks.size - 1]
@@ -125,7 +125,7 @@ proof fn neighbors_are_enough(
 ) {
   require describes(index, query.data, data), lists_busy_chunks(index, query.data, busy)
   require chunk < index.chunks.size, is_neighborhood(near, busy, chunk)
-  claim margins.is_in_order(gathered(near, data))
+  claim edges.is_in_order(gathered(near, data))
   claim every verdict in verdicts {
     if index.chunks[chunk].span.start <= verdict.time < index.chunks[chunk].span.end
         and margins.is_right(verdict, gathered(near, data), query.limits) {

@@ -1,10 +1,27 @@
 // Finds where a signal crosses its threshold.
 pub module
 
-import ./times { Time }
+import ./times { Span, Time }
 import ./volts { Level }
 
 pub data Edge { time: Time, is_rising: Bool }
+
+pub spec fn is_in_order(found: [Edge]) -> Bool {
+  every later in 0..found.size {
+    every earlier in 0..later { found[earlier].time <= found[later].time }
+  }
+}
+
+pub spec fn alternates(found: [Edge]) -> Bool {
+  every at in 1..found.size { found[at].is_rising != found[at - 1].is_rising }
+}
+
+// What's true of one signal's edges in a chunk that has this span.
+pub spec fn are_sound(found: [Edge], span: Span) -> Bool {
+  is_in_order(found)
+    and alternates(found)
+    and every edge in found { span.start <= edge.time < span.end }
+}
 
 // One sample of one signal.
 pub data Point { time: Time, level: Level }
