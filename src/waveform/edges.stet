@@ -31,6 +31,7 @@ pub data Point { time: Time, level: Level }
 // samples meets the threshold.
 pub fn between(before: Point, after: Point, threshold: Level) -> Edge? {
   require before.time < after.time
+  claim never panics
   claim (result is none) == ((before.level >= threshold) == (after.level >= threshold))
   claim if result is some(edge) {
     before.time <= edge.time <= after.time and edge.is_rising == (before.level < after.level)

@@ -14,7 +14,12 @@ pub fn parse(text: [u8]) -> Voltage? { Voltage.of(F16.from_f64(try text.to_float
 
 pub fn format(voltage: Voltage) -> Text { "{F16.from_bits(voltage)}" }
 
+// This reads the F16's fields itself, since a proof can follow that, and not a float's arithmetic.
 pub fn level(voltage: Voltage) -> Level {
-  scaled = F16.from_bits(voltage).to_f32() * 16_777_216.0
-  scaled.to_int(-(1 << 40), 1 << 40) else panic("a finite F16 is less than 2^16")
+  claim never panics
+
+  exponent = Int((voltage & 0x7c00) >> 10)
+  fraction = Int(voltage & 0x3ff)
+  size = if exponent == 0 { fraction } else { (0x400 + fraction) << (exponent - 1) }
+  if voltage < 0x8000 { size } else { -size }
 }

@@ -15,3 +15,10 @@ test "every voltage reads back the same, and has its own level" {
     expect parse(format(bits)) == bits and parse(format(bits | 0x8000)) == bits | 0x8000
   }
 }
+
+test "every level is its F16's exact value" {
+  for bits in u16(0)..=0xffff {
+    voltage = Voltage.of(bits) else continue
+    expect F64(level(voltage)) == F64(F16.from_bits(voltage).to_f32()) * 16_777_216.0
+  }
+}
