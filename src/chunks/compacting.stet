@@ -53,16 +53,28 @@ fn merge(capture: Capture, run: [Entry]) -> Entry {
   var merged = capture.read_chunk(run[0])
   for at in 1..run.size {
     invariant merged.span.start == run[0].span.start and merged.span.end == run[at - 1].span.end
-    invariant merged.span.start < merged.span.end and merged.edges.size == run[0].edges.size
+    invariant cutting.is_sound(merged) and merged.edges.size == run[0].edges.size
 
-    extend(edit merged, capture.read_chunk(run[at]))
+    next = capture.read_chunk(run[at])
+    if not carries_on(merged, next) { fail capture.damage(run[at]) }
+    extend(edit merged, next)
   }
 
   capture.save_chunk(merged)
 }
 
+// Whether each signal's edges still alternate where the two chunks meet. If they didn't, merging
+// would turn the later ones around, since a file has only the first edge's direction.
+fn carries_on(chunk: Chunk, next: Chunk) -> Bool {
+  every signal, found in chunk.edges {
+    found.is_empty() or found.last()?.is_rising != next.edges[signal].first()?.is_rising
+  }
+}
+
 fn extend(edit chunk: Chunk, next: Chunk) {
   proved require chunk.span.end == next.span.start, chunk.edges.size == next.edges.size
+  proved require cutting.is_sound(chunk), cutting.is_sound(next), carries_on(chunk, next)
+  claim cutting.is_sound(chunk)
   claim chunk.span.start == old chunk.span.start and chunk.span.end == next.span.end
   claim chunk.samples.times == old chunk.samples.times + next.samples.times
   claim chunk.samples.voltages == old chunk.samples.voltages + next.samples.voltages

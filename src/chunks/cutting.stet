@@ -17,13 +17,16 @@ pub data Samples { times: List<Time>, voltages: List<Voltage> }
 pub data Chunk { span: Span, samples: Samples, edges: List<List<Edge>> }
 
 pub spec fn is_sound(chunk: Chunk) -> Bool {
-  chunk.span.start < chunk.span.end
-    and (every time in chunk.samples.times { chunk.span.start <= time < chunk.span.end })
-    and (every at in 1..chunk.samples.times.size {
-      chunk.samples.times[at - 1] < chunk.samples.times[at]
-    })
-    and chunk.samples.voltages.size == chunk.samples.times.size * chunk.edges.size
+  chunk.edges.size > 0
+    and are_sound(chunk.samples, chunk.span, chunk.edges.size)
     and every found in chunk.edges { edges.are_sound(found, chunk.span) }
+}
+
+pub spec fn are_sound(samples: Samples, span: Span, signal_count: Int) -> Bool {
+  samples.times.first() == span.start
+    and (every time in samples.times { span.start <= time < span.end })
+    and (every at in 1..samples.times.size { samples.times[at - 1] < samples.times[at] })
+    and samples.voltages.size == samples.times.size * signal_count
 }
 
 // What a run of chunks holds, wherever it was cut.
@@ -97,7 +100,7 @@ pub fn Cutter.new(
   time: SampleTime,
   voltages: [Voltage],
 ) -> Cutter {
-  require voltages.size == thresholds.size
+  require voltages.size == thresholds.size, thresholds.size > 0
   claim result.open.span.start == time and result.open.span.end == time + 1
   claim result.open.edges.size == thresholds.size
     and result.thresholds == thresholds.map(volts.level)
@@ -228,4 +231,8 @@ fn cut(edit open: Chunk, time: SampleTime, voltages: [Voltage]) -> Chunk {
 }
 
 // Returns the capture's last chunk.
-pub fn Cutter.finish(take self) -> Chunk { take @open }
+pub fn Cutter.finish(take self) -> Chunk {
+  claim result == old @open and is_sound(result)
+
+  take @open
+}

@@ -22,16 +22,18 @@ SavedSamples is Bytes { is_saved = true }
 pub data Encoded { contents: List<u8>, entry: Entry }
 
 pub fn encode(chunk: Chunk) -> Encoded {
+  // Only a sound chunk can be read back.
+  proved require cutting.is_sound(chunk)
   claim result.entry.span == chunk.span and result.entry.edges.size == chunk.edges.size
 
   var contents = List<u8>()
-  edges = chunk.edges.map(found => {
+  sections = chunk.edges.map(found => {
     add_section(edit contents, encode_edges(chunk.span, found), found.size)
   })
 
   samples =
     add_section(edit contents, encode_samples(chunk.span, chunk.samples), chunk.samples.times.size)
-  Encoded { contents, entry: Entry { span: chunk.span, edges, samples } }
+  Encoded { contents, entry: Entry { span: chunk.span, edges: sections, samples } }
 }
 
 fn add_section(edit contents: List<u8>, section: [u8], count: Size) -> Section {
@@ -72,12 +74,17 @@ pub fn section_offset(entry: Entry, signal: Size) -> Int {
 
 // Returns none if these aren't the bytes of the section that the index describes.
 pub fn decode_edges(span: Span, section: Section, contents: [u8]) -> List<Edge>? {
+  claim if result is some(found) { found.size == section.count and edges.are_sound(found, span) }
+
   if xxh.xxh64(contents) != section.checksum { return none }
   saved = try bytes.try_decode<SavedEdges>(contents)
   if saved.gaps.size != section.count { return none }
 
   var found = List<Edge>(), time = span.start, is_rising = saved.starts_rising
-  for gap in saved.gaps {
+  for at, gap in saved.gaps {
+    invariant found.size == at and edges.are_sound(found, span) and span.start <= time
+    invariant if found.last() is some(last) { last.time == time and last.is_rising != is_rising }
+
     time = try step(span, time, gap)
     found.push(Edge { time, is_rising })
     is_rising = not is_rising
@@ -88,6 +95,12 @@ pub fn decode_edges(span: Span, section: Section, contents: [u8]) -> List<Edge>?
 
 // Returns none if these aren't the bytes of the entry's samples.
 pub fn decode_samples(entry: Entry, contents: [u8]) -> Samples? {
+  claim if result is some(samples) {
+    entry.edges.size > 0
+      and samples.times.size == entry.samples.count
+      and cutting.are_sound(samples, entry.span, entry.edges.size)
+  }
+
   if xxh.xxh64(contents) != entry.samples.checksum { return none }
   SavedSamples { gaps, run_lengths, voltages } = try bytes.try_decode<SavedSamples>(contents)
   if gaps.size != run_lengths.size { return none }
@@ -95,15 +108,29 @@ pub fn decode_samples(entry: Entry, contents: [u8]) -> Samples? {
 
   var times = List<Time>(), time = entry.span.start
   for run, gap in gaps {
+    invariant lead_up_to(times, time, entry.span)
+
     if run_lengths[run] > voltages.size - times.size { return none }
     for _ in 0..run_lengths[run] {
+      invariant lead_up_to(times, time, entry.span)
+
+      // The first sample is at the chunk's start, and each of the others is later than the last.
+      if (gap == 0) != times.is_empty() { return none }
       time = try step(entry.span, time, gap)
       times.push(time)
     }
   }
 
-  if times.size != entry.samples.count { return none }
+  if times.is_empty() or times.size != entry.samples.count { return none }
   Samples { times, voltages }
+}
+
+// The times go up from the span's start to `latest`, inside the span.
+spec fn lead_up_to(times: [Time], latest: Time, span: Span) -> Bool {
+  (times.first() else span.start) == span.start
+    and (times.last() else span.start) == latest
+    and (every time in times { span.start <= time < span.end })
+    and every at in 1..times.size { times[at - 1] < times[at] }
 }
 
 // Returns none if the gap leads backward, or out of the span.

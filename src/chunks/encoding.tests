@@ -39,3 +39,12 @@ test "different chunks at the same time get different names" {
   high = encode(cut_up([Step { gap: 1, volts: [0, 1] }], 1)[0]).entry
   expect file_name(low) != file_name(high) and is_file_name(file_name(low))
 }
+
+test "samples are only read if they start with the chunk, and go up inside it" {
+  for (gaps, is_read) in [([0, 9], true), ([1, 8], false), ([0, 0], false), ([0, 10], false)] {
+    contents = bytes.encode(SavedSamples { gaps, run_lengths: [1, 1], voltages: [0, 0] })
+    section = Section { count: 2, size: contents.size, checksum: xxh.xxh64(contents) }
+    entry = Entry { span: Span { start: 5, end: 15 }, edges: [section], samples: section }
+    expect (decode_samples(entry, contents) is not none) == is_read
+  }
+}

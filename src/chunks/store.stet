@@ -123,6 +123,7 @@ pub fn Capture.index(self) -> Index {
 }
 
 pub fn Capture.save_chunk(self, chunk: Chunk) -> Entry {
+  proved require cutting.is_sound(chunk)
   claim if succeeds {
     result.span == chunk.span and result.edges.size == chunk.edges.size
   }
@@ -133,16 +134,23 @@ pub fn Capture.save_chunk(self, chunk: Chunk) -> Entry {
 }
 
 pub fn Capture.read_chunk(self, entry: Entry) -> Chunk {
+  claim if succeeds { cutting.is_sound(result) }
   claim if succeeds {
     result.span == entry.span and result.edges.size == entry.edges.size
   }
 
-  var edges = List<List<Edge>>()
-  for signal in 0..entry.edges.size { edges.push(@read_edges(entry, signal)) }
-  Chunk { span: entry.span, samples: @read_samples(entry), edges }
+  var found = List<List<Edge>>()
+  for signal in 0..entry.edges.size { found.push(@read_edges(entry, signal)) }
+  Chunk { span: entry.span, samples: @read_samples(entry), edges: found }
 }
 
 pub fn Capture.read_edges(self, entry: Entry, signal: Size) -> List<Edge> {
+  claim if succeeds {
+    signal < entry.edges.size
+      and result.size == entry.edges[signal].count
+      and edges.are_sound(result, entry.span)
+  }
+
   section = entry.edges[signal]
   contents = @read_section(entry, encoding.section_offset(entry, signal), section)
   encoding.decode_edges(entry.span, section, contents) else fail @damage(entry)
@@ -159,6 +167,6 @@ fn Capture.read_section(self, entry: Entry, offset: Int, section: Section) -> Li
   file.read_exact(offset, section.size) else fail @damage(entry)
 }
 
-fn Capture.damage(self, entry: Entry) -> Problem {
+internal fn Capture.damage(self, entry: Entry) -> Problem {
   :damaged(@chunks.name_of(encoding.file_name(entry)))
 }
