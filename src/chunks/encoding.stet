@@ -2,6 +2,8 @@
 // index has each section's size and checksum, so a query reads only the edges of its two signals.
 pub module
 
+part encoding_lemmas
+
 import bytes { Bytes }
 import xxh
 import index/tiling { Entry, Section }
@@ -18,6 +20,67 @@ SavedEdges is Bytes { is_saved = true }
 // Samples are usually evenly spaced, so a run of equal gaps is saved once, with its length.
 data SavedSamples { gaps: List<Int>, run_lengths: List<Size>, voltages: List<Voltage> }
 SavedSamples is Bytes { is_saved = true }
+
+// Whether these bytes, which the index describes by `section`, stand for these edges.
+pub spec fn spells_edges(contents: [u8], span: Span, section: Section, found: [Edge]) -> Bool {
+  describes(section, contents, found.size)
+    and edges.are_sound(found, span)
+    and any saved: SavedEdges {
+      bytes.spells(contents, saved) and stands_for_edges(saved, span, found)
+    }
+}
+
+// The same, for a chunk's samples.
+pub spec fn spells_samples(contents: [u8], entry: Entry, samples: Samples) -> Bool {
+  describes(entry.samples, contents, samples.times.size)
+    and entry.edges.size > 0
+    and cutting.are_sound(samples, entry.span, entry.edges.size)
+    and any saved: SavedSamples {
+      bytes.spells(contents, saved)
+        and saved.voltages == samples.voltages
+        and stands_for_times(saved, entry.span, samples.times)
+    }
+}
+
+spec fn describes(section: Section, contents: [u8], count: Int) -> Bool {
+  section.count == count
+    and section.size == contents.size
+    and section.checksum == xxh.xxh64_spec(contents, 0)
+}
+
+spec fn stands_for_edges(saved: SavedEdges, span: Span, found: [Edge]) -> Bool {
+  saved.gaps.size == found.size
+    and (found.size == 0 or saved.starts_rising == found[0].is_rising)
+    and every at, gap in saved.gaps {
+      gap == found[at].time - (if at == 0 { span.start } else { found[at - 1].time })
+    }
+}
+
+spec fn stands_for_times(saved: SavedSamples, span: Span, times: [Time]) -> Bool {
+  saved.gaps.size == saved.run_lengths.size
+    and are_gaps(expanded(saved.gaps, saved.run_lengths), span, times)
+}
+
+spec fn are_gaps(gaps: [Int], span: Span, times: [Time]) -> Bool {
+  gaps.size == times.size and every at, gap in gaps {
+    gap == times[at] - (if at == 0 { span.start } else { times[at - 1] })
+  }
+}
+
+// Each gap, as many times as its run is long.
+spec fn expanded(gaps: [Int], run_lengths: [Size]) -> [Int] {
+  claim if gaps.size == run_lengths.size { result.size == run_lengths.sum() }
+
+  if gaps.size == 0 or gaps.size != run_lengths.size { return [] }
+  last = gaps.size - 1
+  expanded(gaps[..last], run_lengths[..last]) + repeated(gaps[last], run_lengths[last])
+}
+
+spec fn repeated(gap: Int, count: Int) -> [Int] {
+  claim result.size == max(count, 0) and every each in result { each == gap }
+
+  if count <= 0 { [] } else { repeated(gap, count - 1) + [gap] }
+}
 
 pub data Encoded { contents: List<u8>, entry: Entry }
 
@@ -42,8 +105,18 @@ fn add_section(edit contents: List<u8>, section: [u8], count: Size) -> Section {
 }
 
 fn encode_edges(span: Span, found: [Edge]) -> List<u8> {
+  claim any saved: SavedEdges {
+    bytes.spells(result, saved) and stands_for_edges(saved, span, found)
+  }
+
   var gaps = List<Int>(), previous = span.start
-  for edge in found {
+  for at, edge in found {
+    invariant gaps.size == at
+      and previous == (if at == 0 { span.start } else { found[at - 1].time })
+    invariant every done, gap in gaps {
+      gap == found[done].time - (if done == 0 { span.start } else { found[done - 1].time })
+    }
+
     gaps.push(edge.time - previous)
     previous = edge.time
   }
@@ -52,8 +125,19 @@ fn encode_edges(span: Span, found: [Edge]) -> List<u8> {
 }
 
 fn encode_samples(span: Span, samples: Samples) -> List<u8> {
+  claim any saved: SavedSamples {
+    bytes.spells(result, saved)
+      and saved.voltages == samples.voltages
+      and stands_for_times(saved, span, samples.times)
+  }
+
   var gaps = List<Int>(), run_lengths = List<Size>(), previous = span.start
-  for time in samples.times {
+  for at, time in samples.times {
+    invariant gaps.size == run_lengths.size
+      and previous == (if at == 0 { span.start } else { samples.times[at - 1] })
+    invariant are_gaps(expanded(gaps, run_lengths), span, samples.times[..at])
+
+    spec before = expanded(gaps, run_lengths)
     if gaps.last() == time - previous {
       run_lengths[run_lengths.size - 1] += 1
     } else {
@@ -61,6 +145,7 @@ fn encode_samples(span: Span, samples: Samples) -> List<u8> {
       run_lengths.push(1)
     }
 
+    prove expanded(gaps, run_lengths) == before + [time - previous]
     previous = time
   }
 
@@ -75,6 +160,9 @@ pub fn section_offset(entry: Entry, signal: Size) -> Int {
 // Returns none if these aren't the bytes of the section that the index describes.
 pub fn decode_edges(span: Span, section: Section, contents: [u8]) -> List<Edge>? {
   claim if result is some(found) { found.size == section.count and edges.are_sound(found, span) }
+  claim every original: List<Edge> {
+    if spells_edges(contents, span, section, original) { result == original }
+  }
 
   if xxh.xxh64(contents) != section.checksum { return none }
   saved = try bytes.try_decode<SavedEdges>(contents)
@@ -84,6 +172,12 @@ pub fn decode_edges(span: Span, section: Section, contents: [u8]) -> List<Edge>?
   for at, gap in saved.gaps {
     invariant found.size == at and edges.are_sound(found, span) and span.start <= time
     invariant if found.last() is some(last) { last.time == time and last.is_rising != is_rising }
+    invariant every original: List<Edge> {
+      if edges.are_sound(original, span) and stands_for_edges(saved, span, original) {
+        found == original[..at]
+          and (at > 0 or (time == span.start and is_rising == saved.starts_rising))
+      }
+    }
 
     time = try step(span, time, gap)
     found.push(Edge { time, is_rising })
@@ -101,28 +195,58 @@ pub fn decode_samples(entry: Entry, contents: [u8]) -> Samples? {
       and cutting.are_sound(samples, entry.span, entry.edges.size)
   }
 
+  claim every original: Samples {
+    if spells_samples(contents, entry, original) { result == original }
+  }
+
   if xxh.xxh64(contents) != entry.samples.checksum { return none }
-  SavedSamples { gaps, run_lengths, voltages } = try bytes.try_decode<SavedSamples>(contents)
-  if gaps.size != run_lengths.size { return none }
-  if entry.samples.count.checked_mul(entry.edges.size) != voltages.size { return none }
+  saved = try bytes.try_decode<SavedSamples>(contents)
+  if entry.samples.count.checked_mul(entry.edges.size) != saved.voltages.size { return none }
 
-  var times = List<Time>(), time = entry.span.start
-  for run, gap in gaps {
-    invariant lead_up_to(times, time, entry.span)
+  times = try decode_times(entry.span, saved)
+  if times.is_empty() or times.size != entry.samples.count { return none }
+  Samples { times, voltages: take saved.voltages }
+}
 
-    if run_lengths[run] > voltages.size - times.size { return none }
-    for _ in 0..run_lengths[run] {
-      invariant lead_up_to(times, time, entry.span)
+// Returns none if there would be more times than voltages, so a small file can't fill the memory.
+fn decode_times(span: Span, saved: SavedSamples) -> List<Time>? {
+  claim if result is some(times) { lead_up_to(times, times.last() else span.start, span) }
+  claim every original: List<Time> {
+    if is_readable(saved, span, original) { result == original }
+  }
+
+  if saved.gaps.size != saved.run_lengths.size { return none }
+
+  var times = List<Time>(), time = span.start
+  for run, gap in saved.gaps {
+    invariant lead_up_to(times, time, span) and times.size == saved.run_lengths[..run].sum()
+    invariant every original: List<Time> {
+      if is_readable(saved, span, original) { times.is_prefix_of(original) }
+    }
+
+    proof run_is_in_place(saved.gaps, saved.run_lengths, run)
+    if saved.run_lengths[run] > saved.voltages.size - times.size { return none }
+    for done in 0..saved.run_lengths[run] {
+      invariant lead_up_to(times, time, span)
+        and times.size == saved.run_lengths[..run].sum() + done
+      invariant every original: List<Time> {
+        if is_readable(saved, span, original) { times.is_prefix_of(original) }
+      }
 
       // The first sample is at the chunk's start, and each of the others is later than the last.
       if (gap == 0) != times.is_empty() { return none }
-      time = try step(entry.span, time, gap)
+      time = try step(span, time, gap)
       times.push(time)
     }
   }
 
-  if times.is_empty() or times.size != entry.samples.count { return none }
-  Samples { times, voltages }
+  times
+}
+
+spec fn is_readable(saved: SavedSamples, span: Span, times: [Time]) -> Bool {
+  stands_for_times(saved, span, times)
+    and times.size <= saved.voltages.size
+    and lead_up_to(times, times.last() else span.start, span)
 }
 
 // The times go up from the span's start to `latest`, inside the span.
