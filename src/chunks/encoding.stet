@@ -21,6 +21,36 @@ SavedEdges is Bytes { is_saved = true }
 data SavedSamples { gaps: List<Int>, run_lengths: List<Size>, voltages: List<Voltage> }
 SavedSamples is Bytes { is_saved = true }
 
+// Whether these are the bytes of this chunk's file, and the entry describes them.
+pub spec fn spells(contents: [u8], entry: Entry, chunk: Chunk) -> Bool {
+  entry.span == chunk.span
+    and entry.edges.size == chunk.edges.size
+    and contents.size == start_of(entry.edges, entry.edges.size) + entry.samples.size
+    and spells_samples(contents[start_of(entry.edges, entry.edges.size)..], entry, chunk.samples)
+    and spells_signals(contents, entry.edges, chunk)
+}
+
+// The contents start with these sections, which have the edges of the chunk's first signals.
+pub spec fn spells_signals(contents: [u8], sections: [Section], chunk: Chunk) -> Bool {
+  sections.size <= chunk.edges.size and every signal, section in sections {
+    start = start_of(sections, signal)
+    start + section.size <= contents.size
+      and spells_edges(
+        contents[start..start + section.size],
+        chunk.span,
+        section,
+        chunk.edges[signal],
+      )
+  }
+}
+
+pub spec fn start_of(sections: [Section], signal: Int) -> Int {
+  require 0 <= signal <= sections.size
+  claim result >= 0
+
+  sections[..signal].sum(section => section.size)
+}
+
 // Whether these bytes, which the index describes by `section`, stand for these edges.
 pub spec fn spells_edges(contents: [u8], span: Span, section: Section, found: [Edge]) -> Bool {
   describes(section, contents, found.size)
@@ -87,19 +117,30 @@ pub data Encoded { contents: List<u8>, entry: Entry }
 pub fn encode(chunk: Chunk) -> Encoded {
   // Only a sound chunk can be read back.
   proved require cutting.is_sound(chunk)
-  claim result.entry.span == chunk.span and result.entry.edges.size == chunk.edges.size
+  claim spells(result.contents, result.entry, chunk)
 
-  var contents = List<u8>()
-  sections = chunk.edges.map(found => {
-    add_section(edit contents, encode_edges(chunk.span, found), found.size)
-  })
+  var contents = List<u8>(), sections = List<Section>()
+  for signal, found in chunk.edges {
+    invariant sections.size == signal and contents.size == start_of(sections, signal)
+    invariant spells_signals(contents, sections, chunk)
 
+    spec before = contents
+    encoded = encode_edges(chunk.span, found)
+    section = add_section(edit contents, encoded, found.size)
+    proof one_more_section(before, sections, encoded, section, chunk)
+    sections.push(section)
+  }
+
+  spec of_edges = contents
   samples =
     add_section(edit contents, encode_samples(chunk.span, chunk.samples), chunk.samples.times.size)
+  proof more_bytes_follow(of_edges, contents[of_edges.size..], sections, chunk)
   Encoded { contents, entry: Entry { span: chunk.span, edges: sections, samples } }
 }
 
 fn add_section(edit contents: List<u8>, section: [u8], count: Size) -> Section {
+  claim contents == old contents + section and describes(result, section, count)
+
   contents.extend(section)
   Section { count, size: section.size, checksum: xxh.xxh64(section) }
 }
@@ -154,6 +195,9 @@ fn encode_samples(span: Span, samples: Samples) -> List<u8> {
 
 // Returns where a signal's edges start in the file. The samples come after the last signal's.
 pub fn section_offset(entry: Entry, signal: Size) -> Int {
+  require signal <= entry.edges.size
+  claim result == start_of(entry.edges, signal)
+
   entry.edges[..signal].sum(section => section.size)
 }
 

@@ -122,8 +122,25 @@ pub fn Capture.index(self) -> Index {
   index_file.decode(contents) else fail Problem.damaged(@folder.name_of(index_name))
 }
 
+// A proof can't know what a disk does, so the claims on reading suppose this: that every read of
+// the entry's file has given the bytes that `save_chunk` writes for this chunk.
+pub spec fn Capture.holds(self, entry: Entry, chunk: Chunk) -> Bool {
+  any contents: List<u8> {
+    encoding.spells(contents, entry, chunk)
+      and io.holds(@chunks.name_of(encoding.file_name(entry)), contents)
+  }
+}
+
 pub fn Capture.save_chunk(self, chunk: Chunk) -> Entry {
   proved require cutting.is_sound(chunk)
+  claim if succeeds {
+    any io.Folder.save(folder, name, contents) returned _ {
+      folder.name == @chunks.name
+        and name == encoding.file_name(result)
+        and encoding.spells(contents, result, chunk)
+    }
+  }
+
   claim if succeeds {
     result.span == chunk.span and result.edges.size == chunk.edges.size
   }
@@ -134,6 +151,11 @@ pub fn Capture.save_chunk(self, chunk: Chunk) -> Entry {
 }
 
 pub fn Capture.read_chunk(self, entry: Entry) -> Chunk {
+  claim never uses files except [files.read]
+  claim every chunk: Chunk {
+    if @holds(entry, chunk) { fails io.Error or (succeeds and result == chunk) }
+  }
+
   claim if succeeds { cutting.is_sound(result) }
   claim if succeeds {
     result.span == entry.span and result.edges.size == entry.edges.size
@@ -145,10 +167,16 @@ pub fn Capture.read_chunk(self, entry: Entry) -> Chunk {
 }
 
 pub fn Capture.read_edges(self, entry: Entry, signal: Size) -> List<Edge> {
+  require signal < entry.edges.size
   claim if succeeds {
-    signal < entry.edges.size
-      and result.size == entry.edges[signal].count
-      and edges.are_sound(result, entry.span)
+    result.size == entry.edges[signal].count and edges.are_sound(result, entry.span)
+  }
+
+  claim never uses files except [files.read]
+  claim every chunk: Chunk {
+    if @holds(entry, chunk) {
+      fails io.Error or (succeeds and result == chunk.edges[signal])
+    }
   }
 
   section = entry.edges[signal]
@@ -157,6 +185,11 @@ pub fn Capture.read_edges(self, entry: Entry, signal: Size) -> List<Edge> {
 }
 
 pub fn Capture.read_samples(self, entry: Entry) -> Samples {
+  claim never uses files except [files.read]
+  claim every chunk: Chunk {
+    if @holds(entry, chunk) { fails io.Error or (succeeds and result == chunk.samples) }
+  }
+
   contents = @read_section(entry, encoding.section_offset(entry, entry.edges.size), entry.samples)
   encoding.decode_samples(entry, contents) else fail @damage(entry)
 }
