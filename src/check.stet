@@ -1,11 +1,10 @@
 // Runs a query on a stored capture.
 import chunks/store { Capture }
 import index/tiling { Index }
-import timing/margins { Limits, Verdict }
+import timing/margins { Verdict }
 import timing/summing { Summary }
 import timing/sweep { Findings, Query, StoredEdges, Unreadable }
 import waveform/edges { Edge }
-import waveform/times { Span }
 import ./report
 
 type EdgeFiles { capture: read Capture, index: read Index }
@@ -17,12 +16,12 @@ EdgeFiles is StoredEdges {
 }
 
 // Prints each violation as it's found, so that a span of any length fits in memory.
-type Printer { limits: Limits, captured: Span, summary: Summary = Summary {} }
+type Printer { summary: Summary }
 
 Printer is Findings {
   fn add(edit self, verdicts: [Verdict]) {
     for verdict in verdicts {
-      @summary.add(verdict, @limits, @captured)
+      @summary.add(verdict)
       if report.violation("setup", verdict.time, verdict.setup_margin) is some(line) {
         Console.print(line)
       }
@@ -35,7 +34,7 @@ Printer is Findings {
 }
 
 pub fn print_violations(capture: Capture, index: Index, query: Query) -> Summary {
-  var printer = Printer { limits: query.limits, captured: index.span() }
+  var printer = Printer { summary: Summary(query.limits, index.span()) }
   with StoredEdges = EdgeFiles { capture, index }, Findings = edit printer {
     sweep.run(index, query)
   }

@@ -11,6 +11,15 @@ pub data Limits { setup: Length, hold: Length }
 // violation. It's none if the data never changes on that side of the clock edge.
 pub data Verdict { time: Time, setup_margin: Int?, hold_margin: Int? }
 
+pub type Side = setup | hold
+
+pub fn Verdict.margin(self, side: Side) -> Int? {
+  match side {
+    :setup => @setup_margin
+    :hold => @hold_margin
+  }
+}
+
 pub fn is_violation(margin: Int?) -> Bool { margin is some(spare) and spare < 0 }
 
 // Each margin is the least that any data edge on its side leaves. An edge at the very time of the

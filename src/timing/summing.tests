@@ -11,8 +11,8 @@ test "the worst margin is the least, and the first of equals" {
 
 test "a window is incomplete if it runs past the first or the last sample" {
   time = each(9, 10, 95, 96)
-  var summary = Summary {}
+  var summary = Summary(Limits { setup: 10, hold: 5 }, Span { start: 0, end: 101 })
   verdict = Verdict { time, setup_margin: none, hold_margin: none }
-  summary.add(verdict, Limits { setup: 10, hold: 5 }, Span { start: 0, end: 101 })
+  summary.add(verdict)
   expect summary.incomplete_windows == Int(time is 9 | 96)
 }
