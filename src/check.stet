@@ -1,7 +1,7 @@
 // Runs a query on a stored capture.
 import chunks/store { Capture }
 import index/tiling { Index }
-import timing/margins { Verdict }
+import timing/margins { Side, Verdict }
 import timing/summing { Summary }
 import timing/sweep { Findings, Query, StoredEdges, Unreadable }
 import waveform/edges { Edge }
@@ -16,28 +16,47 @@ EdgeFiles is StoredEdges {
 }
 
 // Prints each violation as it's found, so that a span of any length fits in memory.
-type Printer { summary: Summary }
+type Printer {}
 
 Printer is Findings {
-  fn add(edit self, verdicts: [Verdict]) {
-    for verdict in verdicts {
-      @summary.add(verdict)
-      if report.violation("setup", verdict.time, verdict.setup_margin) is some(line) {
-        Console.print(line)
-      }
+  fn add(self, verdicts: [Verdict]) {
+    claim printed() == lines_for(verdicts)
 
-      if report.violation("hold", verdict.time, verdict.hold_margin) is some(line) {
-        Console.print(line)
-      }
+    for verdict in verdicts {
+      print_if_violated(verdict, :setup)
+      print_if_violated(verdict, :hold)
     }
   }
 }
 
-pub fn print_violations(capture: Capture, index: Index, query: Query) -> Summary {
-  var printer = Printer { summary: Summary(query.limits, index.span()) }
-  with StoredEdges = EdgeFiles { capture, index }, Findings = edit printer {
-    sweep.run(index, query)
-  }
+fn print_if_violated(verdict: Verdict, side: Side) {
+  claim printed() == line_for(verdict, side)
 
-  printer.summary
+  if verdict.margin(side) is some(margin) and margins.is_violation(margin) {
+    Console.print(report.violation(side, verdict.time, margin))
+  }
+}
+
+pub spec fn printed() -> [Text] { Console.print.calls.map(call => call.args.t) }
+
+pub spec fn lines_for(verdicts: [Verdict]) -> [Text] {
+  verdicts.flat_map(verdict => line_for(verdict, :setup) + line_for(verdict, :hold))
+}
+
+spec fn line_for(verdict: Verdict, side: Side) -> [Text] {
+  margin = verdict.margin(side) else return []
+  if margin < 0 { [report.violation(side, verdict.time, margin)] } else { [] }
+}
+
+pub fn print_violations(capture: Capture, index: Index, query: Query) -> Summary {
+  claim if succeeds { printed() == lines_for(result.verdicts) }
+
+  with StoredEdges = EdgeFiles { capture, index } { sweep_and_print(index, query) }
+}
+
+fn sweep_and_print(index: Index, query: Query) -> Summary {
+  claim if succeeds { printed() == lines_for(result.verdicts) }
+  claim if succeeds { sweep.is_answer(result, index, query) }
+
+  with Findings = Printer {} { sweep.run(index, query) }
 }

@@ -100,6 +100,20 @@ fn stored_hash(capture: Capture) -> u64? {
 
 // Returns the exit code.
 fn run_query(folder: Path, name: Name, options: Query) -> u8 {
+  // A script can trust the exit code: it's 1 just when a violation was printed.
+  claim if succeeds { result == Int(Console.print called) }
+
+  // The violations, the summary and the exit code all come from one answer to what was asked.
+  claim if succeeds {
+    any check.print_violations(_, index, query) returned summary {
+      is_asked(query, options, index)
+        and check.printed() == check.lines_for(summary.verdicts)
+        and io.write_stdout.calls.size == 1
+        and (any io.write_stdout(text) returned _ { text == report.summary(summary).bytes })
+        and result == Int(summary.has_violations())
+    }
+  }
+
   span = arguments.span(options.from, options.to)
   limits = arguments.limits(options.setup, options.hold)
   if options.clock == options.data { fail error.other("--clock and --data name the same signal") }
@@ -115,6 +129,16 @@ fn run_query(folder: Path, name: Name, options: Query) -> u8 {
   })
 
   exit_code
+}
+
+spec fn is_asked(query: sweep.Query, options: Query, index: Index) -> Bool {
+  index.signals.get(query.clock)?.name == options.clock
+    and index.signals.get(query.data)?.name == options.data
+    and query.active == options.edge
+    and query.limits.setup == options.setup.time
+    and query.limits.hold == options.hold.time
+    and query.span.start == (options.from?.time else -times.max_time)
+    and query.span.end == (options.to?.time else times.max_time)
 }
 
 fn signal_named(index: Index, name: Str) -> Size {
@@ -172,6 +196,9 @@ fn run(options: Options) -> u8 {
 }
 
 fn main() -> u8 {
+  claim every run_query(_, _, _) returned code { result == code }
+  claim every run(_) failed _ { result == 2 }
+
   options = cli.read<Options>("tracestore") catch e { return cli.report(e) }
   run(options) catch e { io.report(2, "tracestore: {e}") }
 }

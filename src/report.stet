@@ -1,7 +1,7 @@
 // The lines that the commands print.
 import chunks/encoding
 import index/tiling { Entry, Index }
-import timing/margins
+import timing/margins { Side }
 import timing/summing { Summary, Tally }
 import waveform/times { Span, Time }
 import waveform/volts
@@ -28,10 +28,8 @@ pub fn chunk(entry: Entry) -> Text {
   "{span_text(entry.span)}: {samples} in {encoding.file_name(entry)}\n"
 }
 
-// Returns none unless the margin is a violation.
-pub fn violation(kind: Str, time: Time, margin: Int?) -> Text? {
-  if not margins.is_violation(margin) { return none }
-  "{kind} violation at {times.format(time)}, margin {times.format(try margin)}"
+pub fn violation(side: Side, time: Time, margin: Int) -> Text {
+  "{side.name} violation at {times.format(time)}, margin {times.format(margin)}"
 }
 
 pub fn summary(found: Summary) -> Text {

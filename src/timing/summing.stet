@@ -77,6 +77,13 @@ pub fn Summary.add(edit self, verdict: Verdict) {
   }
 }
 
+pub fn Summary.add_all(edit self, verdicts: [Verdict]) {
+  claim @verdicts == old @verdicts + verdicts
+  claim @limits == old @limits and @captured == old @captured
+
+  for verdict in verdicts { @add(verdict) }
+}
+
 pub fn Summary.has_violations(self) -> Bool {
   claim result == any verdict in @verdicts {
     (verdict.setup_margin else 0) < 0 or (verdict.hold_margin else 0) < 0

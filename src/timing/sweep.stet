@@ -8,6 +8,7 @@ import index/tiling { Index }
 import waveform/edges { Edge }
 import waveform/times { Span, Time }
 import ./margins { Limits, Verdict }
+import ./summing { Summary }
 
 pub type ActiveEdge = rising | falling | both
 
@@ -70,9 +71,28 @@ spec fn reported_times() -> [Int] {
   Findings.add.calls.flat_map(call => call.args.verdicts.map(verdict => Int(verdict.time)))
 }
 
-// Reports the verdicts on the span's clock edges, in order of time.
-pub fn run(index: Index, query: Query) fails Unreadable uses Findings, StoredEdges {
+// The summary has one verdict for each clock edge in the span, which is right for the data edges
+// of the whole capture.
+pub spec fn is_answer(summary: Summary, index: Index, query: Query) -> Bool {
+  summary.limits == query.limits
+    and summary.captured == index.span()
+    and every clock: List<List<Edge>> {
+      every data: List<List<Edge>> {
+        if is_stored(index, query.clock, clock) and is_stored(index, query.data, data) {
+          summary.verdicts.map(verdict => Int(verdict.time)) == asked_times(query, joined(clock))
+            and every verdict in summary.verdicts {
+              margins.is_right(verdict, joined(data), query.limits)
+            }
+        }
+      }
+    }
+}
+
+// Reports the verdicts on the span's clock edges, in order of time, and adds them up.
+pub fn run(index: Index, query: Query) -> Summary fails Unreadable uses Findings, StoredEdges {
   require query.clock < index.signals.size, query.data < index.signals.size
+
+  claim if succeeds { is_answer(result, index, query) }
 
   // Each clock edge in the span gets one verdict, and nothing else gets one.
   claim every clock: List<List<Edge>> {
@@ -95,14 +115,29 @@ pub fn run(index: Index, query: Query) fails Unreadable uses Findings, StoredEdg
   busy = chunks_with_edges(index, query.data)
   positions = index.overlapping(query.span)
   proof none_asked_before(index, query, positions)
+  var summary = Summary(query.limits, index.span())
   for chunk in positions.start..positions.end {
+    invariant summary.limits == query.limits and summary.captured == index.span()
+    invariant summary.verdicts.map(verdict => Int(verdict.time)) == reported_times()
+    invariant every clock: List<List<Edge>> {
+      every data: List<List<Edge>> {
+        if is_stored(index, query.clock, clock) and is_stored(index, query.data, data) {
+          every verdict in summary.verdicts {
+            margins.is_right(verdict, joined(data), query.limits)
+          }
+        }
+      }
+    }
+
     invariant every clock: List<List<Edge>> {
       if is_stored(index, query.clock, clock) {
         reported_times() == asked_times(query, joined(clock[..chunk]))
       }
     }
 
-    Findings.add(judge_chunk(index, query, busy, chunk))
+    verdicts = judge_chunk(index, query, busy, chunk)
+    Findings.add(verdicts)
+    summary.add_all(verdicts)
     prove every clock: List<List<Edge>> {
       if chunk < clock.size {
         asked_times(query, joined(clock[..chunk + 1]))
@@ -112,6 +147,8 @@ pub fn run(index: Index, query: Query) fails Unreadable uses Findings, StoredEdg
       one_more_chunk(query, clock, chunk)
     }
   }
+
+  summary
 }
 
 // Splitting a span in two splits its clock edges, with none lost or repeated.

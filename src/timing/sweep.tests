@@ -37,7 +37,7 @@ fn sweep(index: Index, start: Int, end: Int) -> List<(Int, Int?, Int?)> {
   limits = Limits { setup: 10, hold: 10 }
   query = Query { clock: 0, data: 1, active: :rising, span: Span { start, end }, limits }
   var found = Collected {}
-  with Findings = edit found { run(index, query) }
+  with Findings = edit found { _ = run(index, query) }
   found.verdicts.map(verdict => (Int(verdict.time), verdict.setup_margin, verdict.hold_margin))
 }
 
