@@ -1,4 +1,5 @@
 // Runs a query on a stored capture.
+import chunks/cutting { Chunk }
 import chunks/store { Capture }
 import index/tiling { Index }
 import timing/margins { Side, Verdict }
@@ -11,6 +12,20 @@ type EdgeFiles { capture: read Capture, index: read Index }
 
 EdgeFiles is StoredEdges {
   fn read(self, chunk: Size, signal: Size) -> List<Edge> fails Unreadable {
+    // These are what the sweep supposes of its reads. Whatever the files hold, the edges are in
+    // order, inside their chunk and as many as the index says.
+    claim if succeeds {
+      chunk < @index.chunks.size and sweep.fits(result, @index.chunks[chunk], signal)
+    }
+
+    // If the files hold the chunks that were saved, those chunks' edges are what's read.
+    claim every chunks: List<Chunk> {
+      if succeeds and @capture.holds_all(@index.chunks, chunks) {
+        sweep.describes(@index, signal, by_chunk(chunks, signal))
+          and result == by_chunk(chunks, signal)[chunk]
+      }
+    }
+
     @capture.read_edges(@index.chunks[chunk], signal) catch e { fail Unreadable { reason: "{e}" } }
   }
 }
@@ -48,8 +63,22 @@ spec fn line_for(verdict: Verdict, side: Side) -> [Text] {
   if margin < 0 { [report.violation(side, verdict.time, margin)] } else { [] }
 }
 
+spec fn by_chunk(chunks: [Chunk], signal: Int) -> [List<Edge>] {
+  chunks.map(chunk => chunk.edges.get(signal) else [])
+}
+
+// The edges that the sweep's claims are about are those that the cutter's claims are about.
+pub proof fn sweeps_the_edges_that_were_cut(chunks: [Chunk], signal: Int) {
+  claim sweep.joined(by_chunk(chunks, signal)) == cutting.edges_in(chunks, signal)
+}
+
 pub fn print_violations(capture: Capture, index: Index, query: Query) -> Summary {
   claim if succeeds { printed() == lines_for(result.verdicts) }
+  claim sweep_and_print.calls.size == 1
+  claim if succeeds { sweep_and_print(index, query) returned result }
+
+  claim before EdgeFiles.read(files, _, _) { files.index == index and files.capture == capture }
+  claim never uses files except [files.read]
 
   with StoredEdges = EdgeFiles { capture, index } { sweep_and_print(index, query) }
 }

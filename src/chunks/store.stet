@@ -131,6 +131,10 @@ pub spec fn Capture.holds(self, entry: Entry, chunk: Chunk) -> Bool {
   }
 }
 
+pub spec fn Capture.holds_all(self, entries: [Entry], chunks: [Chunk]) -> Bool {
+  entries.size == chunks.size and every at, entry in entries { @holds(entry, chunks[at]) }
+}
+
 pub fn Capture.save_chunk(self, chunk: Chunk) -> Entry {
   proved require cutting.is_sound(chunk)
   claim if succeeds {

@@ -4,7 +4,7 @@ pub module
 
 part sweep_lemmas
 
-import index/tiling { Index }
+import index/tiling { Entry, Index }
 import waveform/edges { Edge }
 import waveform/times { Span, Time }
 import ./margins { Limits, Verdict }
@@ -46,13 +46,14 @@ pub spec fn reads_gave(signal: Size, by_chunk: [List<Edge>]) -> Bool {
 pub spec fn describes(index: Index, signal: Size, by_chunk: [List<Edge>]) -> Bool {
   signal < index.signals.size
     and by_chunk.size == index.chunks.size
-    and every chunk, found in by_chunk {
-      found.size == index.chunks[chunk].edges[signal].count
-        and edges.is_in_order(found)
-        and every edge in found {
-          index.chunks[chunk].span.start <= edge.time < index.chunks[chunk].span.end
-        }
-    }
+    and every chunk, found in by_chunk { fits(found, index.chunks[chunk], signal) }
+}
+
+pub spec fn fits(found: [Edge], entry: Entry, signal: Size) -> Bool {
+  signal < entry.edges.size
+    and found.size == entry.edges[signal].count
+    and edges.is_in_order(found)
+    and every edge in found { entry.span.start <= edge.time < entry.span.end }
 }
 
 pub spec fn joined(by_chunk: [List<Edge>]) -> [Edge] { by_chunk.flat_map(found => found) }
