@@ -2,13 +2,40 @@
 pub module
 
 import index/tiling { Entry, Index }
+import waveform/times { Span }
 import ./cutting { Chunk, SampleCount }
 import ./store { Capture }
+
+// The entry's chunk was saved, and is some of these chunks, merged.
+spec fn is_saved_merger(entry: Entry, chunks: [Chunk]) -> Bool {
+  any Capture.save_chunk(_, merged) returned saved {
+    saved == entry and any start in 0..chunks.size {
+      any end in start + 1..=chunks.size { is_merger(merged, chunks[start..end]) }
+    }
+  }
+}
+
+spec fn is_merger(merged: Chunk, run: [Chunk]) -> Bool {
+  run.size > 0
+    and merged.span == Span { start: run[0].span.start, end: run[run.size - 1].span.end }
+    and merged.samples.times == cutting.times_in(run)
+    and merged.samples.voltages == cutting.voltages_in(run)
+    and every signal, found in merged.edges { found == cutting.edges_in(run, signal) }
+}
 
 // Saves the merged chunks, and returns their index. A chunk that isn't merged keeps its file.
 pub fn compact(capture: Capture, index: Index, max_samples: SampleCount) -> Index {
   claim if succeeds {
     result.span() == index.span() and result.signals == index.signals
+  }
+
+  claim if succeeds { result.samples_hash == index.samples_hash }
+
+  // Each chunk is kept, or else holds just what the old chunks in its span did.
+  claim every chunks: List<Chunk> {
+    if succeeds and capture.holds_all(index.chunks, chunks) {
+      every entry in result.chunks { index.chunks.has(entry) or is_saved_merger(entry, chunks) }
+    }
   }
 
   var entries = List<Entry>(), done = 0
@@ -18,8 +45,21 @@ pub fn compact(capture: Capture, index: Index, max_samples: SampleCount) -> Inde
       tiling.tiles(entries, index.span().start, index.chunks[done - 1].span.end, index.signals.size)
     }
 
+    invariant every chunks: List<Chunk> {
+      if capture.holds_all(index.chunks, chunks) {
+        every entry in entries { index.chunks.has(entry) or is_saved_merger(entry, chunks) }
+      }
+    }
+
     run = index.chunks[done..][..run_size(index.chunks[done..], max_samples)]
-    entries.push(if run.size == 1 { run[0] } else { merge(capture, run) })
+    entry = if run.size == 1 { run[0] } else { merge(capture, run) }
+    prove every chunks: List<Chunk> {
+      if run.size > 1 and capture.holds_all(index.chunks, chunks) { is_saved_merger(entry, chunks) }
+    } by {
+      prove capture.holds_all(run, chunks[done..done + run.size])
+    }
+
+    entries.push(entry)
     done += run.size
   }
 
@@ -50,10 +90,21 @@ fn merge(capture: Capture, run: [Entry]) -> Entry {
       and result.edges.size == run[0].edges.size
   }
 
+  claim every chunks: List<Chunk> {
+    if succeeds and capture.holds_all(run, chunks) {
+      any Capture.save_chunk(_, merged) returned saved {
+        saved == result and is_merger(merged, chunks)
+      }
+    }
+  }
+
   var merged = capture.read_chunk(run[0])
   for at in 1..run.size {
     invariant merged.span.start == run[0].span.start and merged.span.end == run[at - 1].span.end
     invariant cutting.is_sound(merged) and merged.edges.size == run[0].edges.size
+    invariant every chunks: List<Chunk> {
+      if capture.holds_all(run, chunks) { is_merger(merged, chunks[..at]) }
+    }
 
     next = capture.read_chunk(run[at])
     if not carries_on(merged, next) { fail capture.damage(run[at]) }
