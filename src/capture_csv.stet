@@ -1,7 +1,7 @@
 // Reads a capture's CSV a line at a time. The header names the columns. The first column is the
 // time, and each of the others is a signal, in volts.
 import csv
-import chunks/cutting { SampleTime }
+import chunks/cutting { Sample, SampleTime }
 import waveform/times { Unit }
 import waveform/volts { Voltage }
 
@@ -36,8 +36,10 @@ pub fn parse_header(line: [u8]) -> List<Text> {
 pub type RowReader {
   unit: Unit,
   latest_time: SampleTime? = none,
-  pub readonly voltages: List<Voltage>,  // of the latest row
+  pub readonly voltages: List<Voltage>,                            // of the latest row
+  pub readonly samples: ProofOnly<List<Sample>> = proof_only([]),  // every row so far
 }
+  claim @latest_time == @samples.last()?.time
 
 pub fn RowReader.new(signal_count: Size, unit: Unit) -> RowReader {
   RowReader { unit, voltages: List.filled(signal_count, Voltage(0)) }
@@ -48,6 +50,12 @@ const padding = ascii_set(" \t\"")
 
 // Returns the row's time, and leaves the rest of it in `voltages`.
 pub fn RowReader.read(edit self, line: [u8]) -> SampleTime {
+  claim @voltages.size == old @voltages.size
+  claim if succeeds {
+    @samples == old @samples + [Sample { time: result, voltages: @voltages }]
+      and if (old @samples).last() is some(latest) { latest.time < result }
+  }
+
   var (cell, rest) = line.cut(',')
   rounded = times.parse_number(cell.trim_chars(padding), @unit) else fail Problem.bad_time
   time = SampleTime.of(rounded.time) else fail Problem.bad_time
@@ -60,5 +68,6 @@ pub fn RowReader.read(edit self, line: [u8]) -> SampleTime {
 
   if rest is not none { fail Problem.wrong_cell_count }
   @latest_time = time
+  @samples = proof_only(@samples + [Sample { time, voltages: @voltages }])
   time
 }

@@ -1,11 +1,12 @@
 // Turns a capture's CSV into chunks and an index.
 import io
 import xxh
-import chunks/cutting { Cutter, SampleCount }
+import chunks/cutting { Chunk, Cutter, Sample, SampleCount }
+import chunks/encoding
 import chunks/store { Capture }
 import index/tiling { Entry, Index, Signal }
 import waveform/times { Time, Unit }
-import waveform/volts { Voltage }
+import waveform/volts { Level, Voltage }
 import ./capture_csv { RowReader }
 
 // A threshold for one signal, or with no name, for those that have none of their own.
@@ -32,6 +33,8 @@ Problem is Shown {
 
 // If a threshold is given twice, the later one counts.
 fn assign_thresholds(names: [Text], thresholds: [Threshold]) -> List<Signal> {
+  claim if succeeds { result.map(signal => signal.name) == names }
+
   for threshold in thresholds {
     if threshold.signal is some(name) and not names.has(name) { fail Problem.unknown_signal(name) }
   }
@@ -44,8 +47,31 @@ fn assign_thresholds(names: [Text], thresholds: [Threshold]) -> List<Signal> {
   })
 }
 
+// Each entry describes its chunk's file. Only saving a chunk makes such an entry.
+spec fn describe(entries: [Entry], chunks: [Chunk]) -> Bool {
+  entries.size == chunks.size
+    and every at, entry in entries { encoding.is_entry_of(entry, chunks[at]) }
+}
+
+spec fn levels_of(signals: [Signal]) -> [Level] {
+  signals.map(signal => volts.level(signal.threshold))
+}
+
+// This only states a claim, which its caller has to prove. The index runs from the first sample to
+// just after the last, and its chunks hold just the samples, and their edges at its thresholds.
+fn claim_stored(index: Index, chunks: ProofOnly<List<Chunk>>, samples: ProofOnly<List<Sample>>) {
+  proved require samples.size > 0
+  proved require index.span().start == samples[0].time
+  proved require index.span().end == samples[samples.size - 1].time + 1
+  proved require describe(index.chunks, chunks)
+  proved require cutting.hold_just(chunks, samples, levels_of(index.signals))
+}
+
 // Saves each chunk as it fills, so that only one is in memory, and returns their index.
 pub fn save_chunks(capture: Capture, take input: io.Reader, settings: Settings) -> Index {
+  claim if succeeds { claim_stored(index: result) called }
+  claim never uses encoding.encode except [Capture.save_chunk]
+
   header = input.read_line() else fail Problem.no_samples
   names = capture_csv.parse_header(header) catch e { fail Problem.bad_line(1, e) }
   signals = assign_thresholds(names, settings.thresholds)
@@ -54,16 +80,14 @@ pub fn save_chunks(capture: Capture, take input: io.Reader, settings: Settings) 
   var cutter: Cutter? = none, entries = List<Entry>()
   var hasher = SampleHasher {}
   input.each_line(line => {
+    invariant rows.voltages.size == signals.size
     invariant if cutter is some(started) {
-      started.open.edges.size == signals.size
-        and tiling.tiles(
-          entries,
-          (entries.first()?.span.start else started.open.span.start),
-          started.open.span.start,
-          signals.size,
-        )
+      started.given == rows.samples
+        and started.thresholds == levels_of(signals)
+        and describe(entries, started.closed)
+        and tiling.tiles(entries, started.given[0].time, started.open.span.start, signals.size)
     } else {
-      entries.size == 0
+      entries.size == 0 and rows.samples.size == 0
     }
 
     line_number += 1
@@ -74,13 +98,17 @@ pub fn save_chunks(capture: Capture, take input: io.Reader, settings: Settings) 
       if started.add(time, rows.voltages) is some(full) { entries.push(capture.save_chunk(full)) }
     } else {
       thresholds = signals.map(signal => signal.threshold)
+      prove thresholds.map(volts.level) == levels_of(signals)
       cutter = Cutter(thresholds, settings.chunk_samples, time, rows.voltages)
     }
   })
 
-  last = (cutter else fail Problem.no_samples).finish()
-  entries.push(capture.save_chunk(last))
-  Index(signals, entries, hasher.digest())
+  finished = cutter else fail Problem.no_samples
+  spec chunks = finished.closed + [finished.open]
+  entries.push(capture.save_chunk(finished.finish()))
+  index = Index(signals, entries, hasher.digest())
+  claim_stored(index, proof_only(chunks), rows.samples)
+  index
 }
 
 type SampleHasher { state: xxh.Xxh64 = xxh.Xxh64.new(), row: List<u8> = [] }

@@ -126,7 +126,7 @@ fn chunk_of_one(time: SampleTime, voltages: [Voltage], take edges: List<List<Edg
 
 // Adds the next sample. If the open chunk was full, it's returned, and this sample opens another.
 pub fn Cutter.add(edit self, time: SampleTime, voltages: [Voltage]) -> Chunk? {
-  require time >= @open.span.end, voltages.size == @thresholds.size
+  proved require time >= @open.span.end, voltages.size == @thresholds.size
   claim @open.span.end == time + 1 and @open.edges.size == old @open.edges.size
   claim @given == old @given + [Sample { time, voltages }] and @thresholds == old @thresholds
   claim if result is none {

@@ -30,6 +30,10 @@ pub spec fn spells(contents: [u8], entry: Entry, chunk: Chunk) -> Bool {
     and spells_signals(contents, entry.edges, chunk)
 }
 
+pub spec fn is_entry_of(entry: Entry, chunk: Chunk) -> Bool {
+  any contents: List<u8> { spells(contents, entry, chunk) }
+}
+
 // The contents start with these sections, which have the edges of the chunk's first signals.
 pub spec fn spells_signals(contents: [u8], sections: [Section], chunk: Chunk) -> Bool {
   sections.size <= chunk.edges.size and every signal, section in sections {

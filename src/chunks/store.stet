@@ -145,9 +145,7 @@ pub fn Capture.save_chunk(self, chunk: Chunk) -> Entry {
     }
   }
 
-  claim if succeeds {
-    result.span == chunk.span and result.edges.size == chunk.edges.size
-  }
+  claim if succeeds { encoding.is_entry_of(result, chunk) }
 
   encoded = encoding.encode(chunk)
   @chunks.save(encoding.file_name(encoded.entry), encoded.contents)
