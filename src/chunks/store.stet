@@ -76,6 +76,18 @@ pub fn read<E>(store: Path, name: Name, use: fn(Capture, Index) fails E) {
 // Makes or changes a capture, all or nothing. `build` saves any new chunks, and returns the index
 // that is to replace the old one.
 pub fn change<E>(store: Path, name: Name, build: fn(Capture) -> Index fails E) -> Index {
+  // The index is saved once, and it's the one that was built.
+  claim if succeeds { save_index(index: result) returned _ }
+  claim save_index.calls.size <= 1
+
+  // No file is removed while the index may list it. Before a new index is saved, that's any file
+  // that was already there.
+  claim before io.Folder.remove(_, removed) {
+    (any save_index(_, index) returned _ {
+      every entry in index.chunks { encoding.file_name(entry) != removed }
+    }) or (not save_index called and any files_so_far(_) returned names { not names.has(removed) })
+  }
+
   // This syncs the store's own name, in case an earlier run made it and then failed.
   io.make_folders(store)
   folder = io.Folder.open_or_create("{store}/{name}")
@@ -83,7 +95,7 @@ pub fn change<E>(store: Path, name: Name, build: fn(Capture) -> Index fails E) -
   folder.make_folders(chunks_name)
   capture = Capture.of(name, folder)
 
-  files_before = Set.of(capture.chunks.list_names())
+  files_before = files_so_far(capture)
   index = build(capture) catch e {
     // No index has listed the new files, so no reader has to be waited for. If they can't be
     // removed now, the next change does it, and the first failure is the one to report.
@@ -91,7 +103,7 @@ pub fn change<E>(store: Path, name: Name, build: fn(Capture) -> Index fails E) -
     fail e
   }
 
-  capture.folder.save(index_name, index_file.encode(index))
+  save_index(capture, index)
 
   unused = capture.files_other_than(Set.of(index.chunks.map(encoding.file_name)))
   if not unused.is_empty() {
@@ -100,6 +112,20 @@ pub fn change<E>(store: Path, name: Name, build: fn(Capture) -> Index fails E) -
   }
 
   index
+}
+
+fn files_so_far(capture: Capture) -> Set<Text> { Set.of(capture.chunks.list_names()) }
+
+fn save_index(capture: Capture, index: Index) {
+  claim if succeeds {
+    any io.Folder.save(folder, name, contents) returned _ {
+      folder.name == capture.folder.name
+        and name == index_name
+        and index_file.decode(contents) == index
+    }
+  }
+
+  capture.folder.save(index_name, index_file.encode(index))
 }
 
 // Leaves out any file that this program didn't make.

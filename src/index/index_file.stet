@@ -6,6 +6,8 @@ import xxh
 import ./tiling { Index }
 
 pub fn encode(index: Index) -> List<u8> {
+  claim decode(result) == index
+
   body = bytes.encode(index)
   concat([xxh.xxh64(body).le_bytes(), body])
 }
