@@ -39,6 +39,7 @@ pub type RowReader {
   pub readonly voltages: List<Voltage>,                            // of the latest row
   pub readonly samples: ProofOnly<List<Sample>> = proof_only([]),  // every row so far
 }
+  claim every at in 1..@samples.size { @samples[at - 1].time < @samples[at].time }
   claim @latest_time == @samples.last()?.time
 
 pub fn RowReader.new(signal_count: Size, unit: Unit) -> RowReader {

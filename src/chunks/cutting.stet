@@ -62,6 +62,20 @@ pub spec fn point(sample: Sample, signal: Int) -> Point {
   Point { time: sample.time, level: volts.level(sample.voltages.get(signal) else 0) }
 }
 
+// A signal's edges alternate through the whole capture, so compacting can merge any neighbors.
+pub proof fn edges_alternate(samples: [Sample], signal: Int, threshold: Level) {
+  require every at in 1..samples.size { samples[at - 1].time < samples[at].time }
+  claim edges.alternates(edges_of(samples, signal, threshold))
+  claim if edges_of(samples, signal, threshold).last() is some(edge) {
+    samples.size > 0
+      and edge.is_rising == (point(samples[samples.size - 1], signal).level >= threshold)
+  }
+
+  if samples.size >= 2 {
+    edges_alternate(samples[..samples.size - 1], signal, threshold)
+  }
+}
+
 // The chunks have each of these samples and each of their edges once, in order, and nothing else.
 pub spec fn hold_just(chunks: [Chunk], samples: [Sample], thresholds: [Level]) -> Bool {
   times_in(chunks) == samples.map(sample => sample.time)
