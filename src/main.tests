@@ -53,6 +53,15 @@ test "an ingested capture is listed" with scenarios {
   })
 }
 
+test "every capture is listed, in order, and nothing else is" with scenarios {
+  with_bus(() => {
+    listing = run_command("ingest adc other.csv --threshold 1").stdout
+    write_file("traces/notes.txt", "not a capture")
+    write_file("traces/photos/rig.png", "nor is this")
+    expect run_command("list") == CommandResult { stdout: listing + bus_listing }
+  })
+}
+
 test "a capture can come from standard input, with a unit and thresholds of its own"
     with scenarios {
   with_tool(() => {
@@ -98,6 +107,15 @@ test "a capture is only overwritten by its own samples, or with --replace" with 
     expect run_command("list").stdout == bus_listing
     expect run_command("ingest bus bus.csv --threshold 3").stdout.contains("clk: 0 edges at 3 V")
     expect run_command("ingest bus other.csv --threshold 1 --replace").stdout.contains("3 samples")
+  })
+}
+
+test "the least change to one sample makes it another capture" with scenarios {
+  with_bus(() => {
+    // These are a picosecond, or one step of an F16, from the original.
+    row = each("30.001e-9,2,0", "30e-9,2.002,0", "30e-9,2,6e-8")
+    expect run_command("ingest bus - --threshold 1", input: bus_csv.replace("30e-9,2,0", row))
+      == refusal("the capture bus has other samples. To overwrite it, add --replace")
   })
 }
 
@@ -384,5 +402,21 @@ test "a missing chunk is an error" with scenarios {
     remove_file(path_of_chunk("20ns"))
     result = run_command("{query_bus} --setup 0 --hold 0")
     expect result.exit_code == 2 and result.stderr.contains("no such file")
+  })
+}
+
+test "a change clears away what a killed one left, and no one else's files" with scenarios {
+  with_bus(() => {
+    leftovers = [
+      "t5ps-0123456789abcdef.chunk", ".t5ps-0123456789abcdef.chunk.7d3b35ce51760062.saving~",
+    ]
+    others = ["trigger.txt", "backup.chunk"]
+    for name in leftovers[..] + others { write_file("traces/bus/chunks/{name}", "x") }
+
+    expect run_command(each(Use.replace, Use.compact).arguments).exit_code == 0
+    for name in leftovers { expect read_file_bytes("traces/bus/chunks/{name}") is none }
+    for name in others {
+      expect read_file_bytes("traces/bus/chunks/{name}") is not none
+    }
   })
 }
