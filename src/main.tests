@@ -420,3 +420,21 @@ test "a change clears away what a killed one left, and no one else's files" with
     }
   })
 }
+
+// What `ingest_bus` saved in the first version. A change to the format that still reads its own
+// files would pass every other test and proof, so don't make these again.
+const first_format = embed "first_format/"
+
+test "a capture that the first version stored is still read, and known again" with scenarios {
+  with_bus(() => {
+    for (name, contents) in first_format {
+      write_file("old/bus/{if name == "index" { "" } else { "chunks/" }}{name}", contents)
+    }
+
+    for command in whole_state() {
+      expect run_command("--store old {command}") == run_command(command)
+    }
+
+    expect run_command("--store old {ingest_bus}") == CommandResult { stdout: bus_listing }
+  })
+}
