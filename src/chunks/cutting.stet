@@ -172,7 +172,6 @@ pub fn Cutter.add(edit self, time: SampleTime, voltages: [Voltage]) -> Chunk? {
   if @open.samples.times.size >= @max_samples {
     full = cut(edit @open, time, voltages)
     proof one_more_sample(@closed, was, [full, @open], @given, sample, @thresholds)
-    prove @closed + [full] + [@open] == @closed + [full, @open]
     @given = proof_only(@given + [sample])
     @closed = proof_only(@closed + [full])
     return full

@@ -23,12 +23,8 @@ proof fn one_more_sample(
 
   claim hold_just(closed + grown, given + [sample], thresholds)
 
-  prove (given + [sample])[..given.size] == given
   prove every signal, threshold in thresholds {
     edges_in(closed + grown, signal) == edges_of(given + [sample], signal, threshold)
-  } by {
-    prove edges_in(closed + [open], signal) == edges_in(closed, signal) + open.edges[signal]
-    prove edges_in(closed + grown, signal) == edges_in(closed, signal) + edges_in(grown, signal)
   }
 }
 
@@ -54,7 +50,5 @@ proof fn filters_split(found: [Edge], time: Time) {
   if found.last() is some(last) {
     earlier = found[..found.size - 1]
     filters_split(earlier, time)
-    prove found == earlier + [last]
-    if last.time < time { prove earlier.filter(edge => edge.time >= time).size == 0 }
   }
 }

@@ -128,17 +128,13 @@ pub fn encode(chunk: Chunk) -> Encoded {
     invariant sections.size == signal and contents.size == start_of(sections, signal)
     invariant spells_signals(contents, sections, chunk)
 
-    spec before = contents
     encoded = encode_edges(chunk.span, found)
     section = add_section(edit contents, encoded, found.size)
-    proof one_more_section(before, sections, encoded, section, chunk)
     sections.push(section)
   }
 
-  spec of_edges = contents
   samples =
     add_section(edit contents, encode_samples(chunk.span, chunk.samples), chunk.samples.times.size)
-  proof more_bytes_follow(of_edges, contents[of_edges.size..], sections, chunk)
   Encoded { contents, entry: Entry { span: chunk.span, edges: sections, samples } }
 }
 
@@ -182,7 +178,6 @@ fn encode_samples(span: Span, samples: Samples) -> List<u8> {
       and previous == (if at == 0 { span.start } else { samples.times[at - 1] })
     invariant are_gaps(expanded(gaps, run_lengths), span, samples.times[..at])
 
-    spec before = expanded(gaps, run_lengths)
     if gaps.last() == time - previous {
       run_lengths[run_lengths.size - 1] += 1
     } else {
@@ -190,7 +185,6 @@ fn encode_samples(span: Span, samples: Samples) -> List<u8> {
       run_lengths.push(1)
     }
 
-    prove expanded(gaps, run_lengths) == before + [time - previous]
     previous = time
   }
 
