@@ -54,6 +54,7 @@ fn print_if_violated(verdict: Verdict, side: Side) {
 
 pub spec fn printed() -> [Text] { Console.print.calls.map(call => call.args.t) }
 
+// One line for each negative margin, in order, and no others.
 pub spec fn lines_for(verdicts: [Verdict]) -> [Text] {
   verdicts.flat_map(verdict => line_for(verdict, :setup) + line_for(verdict, :hold))
 }
@@ -74,9 +75,12 @@ pub proof fn sweeps_the_edges_that_were_cut(chunks: [Chunk], signal: Int) {
 
 pub fn print_violations(capture: Capture, index: Index, query: Query) -> Summary {
   claim if succeeds { printed() == lines_for(result.verdicts) }
+
+  // The answer is that of one sweep, whose reads are of this capture. A claim can't look through a
+  // `with`, so the sweep's claims are joined to `EdgeFiles.read`'s by these lines, and not by
+  // proof.
   claim sweep_and_print.calls.size == 1
   claim if succeeds { sweep_and_print(index, query) returned result }
-
   claim before EdgeFiles.read(files, _, _) { files.index == index and files.capture == capture }
   claim never uses files except [files.read]
 

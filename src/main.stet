@@ -182,6 +182,10 @@ fn run_export(folder: Path, name: Name, options: Export) {
 }
 
 fn run(options: Options) -> u8 {
+  claim if succeeds and options.command is :query(name, asked) {
+    run_query(name: name, options: asked) returned result
+  }
+
   folder: Path = options.store?.path() else "traces"
   match options.command {
     :ingest(name, file, ingest_options) => run_ingest(folder, name, file.path(), ingest_options)
@@ -196,7 +200,8 @@ fn run(options: Options) -> u8 {
 }
 
 fn main() -> u8 {
-  claim every run_query(_, _, _) returned code { result == code }
+  claim after cli.read<Options>(_, _, _, _, _) returned options { run(options) called }
+  claim every run(_) returned code { result == code }
   claim every run(_) failed _ { result == 2 }
 
   options = cli.read<Options>("tracestore") catch e { return cli.report(e) }

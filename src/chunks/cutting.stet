@@ -161,7 +161,6 @@ pub fn Cutter.add(edit self, time: SampleTime, voltages: [Voltage]) -> Chunk? {
   add_edges(edit @open.edges, edit @levels, @thresholds, @open.span.end - 1, time, voltages)
   @open.span.end = time + 1
   spec sample = Sample { time, voltages }
-  spec grown = @open
   prove every signal, found in @open.edges {
     edges.are_sound(found, @open.span)
       and (if found.last() is some(edge) {

@@ -76,7 +76,7 @@ pub fn read<E>(store: Path, name: Name, use: fn(Capture, Index) fails E) {
 // Makes or changes a capture, all or nothing. `build` saves any new chunks, and returns the index
 // that is to replace the old one.
 pub fn change<E>(store: Path, name: Name, build: fn(Capture) -> Index fails E) -> Index {
-  // The index is saved once, and it's the one that was built.
+  // The index is saved once, and it's the one that's returned.
   claim if succeeds { save_index(index: result) returned _ }
   claim save_index.calls.size <= 1
 
@@ -87,6 +87,18 @@ pub fn change<E>(store: Path, name: Name, build: fn(Capture) -> Index fails E) -
       every entry in index.chunks { encoding.file_name(entry) != removed }
     }) or (not save_index called and any files_so_far(_) returned names { not names.has(removed) })
   }
+
+  claim never uses files except [
+    files.read,
+    io.make_folders,
+    io.Folder.open_or_create,
+    io.Folder.make_folders,
+    io.Folder.lock,
+    io.Folder.sync,
+    io.Folder.remove,
+    save_index,
+    Capture.save_chunk,
+  ]
 
   // This syncs the store's own name, in case an earlier run made it and then failed.
   io.make_folders(store)
@@ -114,7 +126,15 @@ pub fn change<E>(store: Path, name: Name, build: fn(Capture) -> Index fails E) -
   index
 }
 
-fn files_so_far(capture: Capture) -> Set<Text> { Set.of(capture.chunks.list_names()) }
+fn files_so_far(capture: Capture) -> Set<Text> {
+  claim if succeeds {
+    any io.Folder.list_names(folder) returned names {
+      folder.name == capture.chunks.name and every name in names { result.has(name) }
+    }
+  }
+
+  Set.of(capture.chunks.list_names())
+}
 
 fn save_index(capture: Capture, index: Index) {
   claim if succeeds {
