@@ -40,6 +40,10 @@ SPEC.md leaves these open. Each says what the program does for now.
   line has to be whole picoseconds. Blank lines after the header are skipped, and one bad line
   refuses the whole capture.
 - A capture's name has only ASCII letters, digits, `_`, `-` and dots, and doesn't start with a dot.
+- Only times and voltages say whether an ingest has the same samples, so signals can be renamed
+  without `--replace`.
+- An ingest or a compaction that succeeds clears away the files that a killed one left. It leaves
+  any file in the capture's folder that isn't named as the program's own are.
 - Compacting only merges chunks. To make them smaller, ingest the capture again.
 - Reading goes on during an ingest or a compaction, and sees the old capture. That change then waits
   for those readers before it removes the old chunks.

@@ -43,26 +43,60 @@ On one core, 30 million samples of four signals (1.3 GB of CSV) took 11 s and 9 
 ingest, and 265 MB on disk. A query over all of them took 0.3 s.
 
 ## What's proved
-- Looking up a time gives the one chunk that contains it, and none only outside the capture.
-- When ingest cuts a chunk, it ends just where the next one starts, and its edges lie inside it.
+The proofs are about commands that finish. That a good capture or query isn't refused is only
+tested. Where a line says *if the files are intact*, its proof supposes that each read of a chunk's
+file gives the bytes that were saved.
+
+**Ingesting**
+- The chunks tile the capture, from its first sample to 1 ps after its last.
+- They hold each row that was parsed, once and in order, and just the edges between each sample and
+  the next, wherever they were cut. So the edges depend only on the stored samples and thresholds.
 - Two neighboring samples give an edge just when they're on opposite sides of the threshold, and
-  it's within half a picosecond of the line's crossing.
-- If the edges read from the chunks are in order and are those that the index describes, then:
-  - a query that finishes has judged every clock edge in its span exactly once, and no others;
+  it's within half a picosecond of the line's crossing. A signal's edges are in order, and alternate.
+
+**Storing**
+- If the files are intact, a chunk's edges and samples read back just as they were saved, unless the
+  disk reports an error. An index's bytes decode to the index that was saved.
+- Whatever a chunk's file holds, any edges that are read from it are in order, alternate, lie inside
+  the chunk and are as many as the index says.
+- Looking up a time gives the one chunk that contains it, and none only outside the capture.
+- Compacting gives chunks that tile the same span. If the files are intact, each holds just the
+  samples and edges that the old chunks did in its span. That it merges those that fit is only tested.
+- An ingest or a compaction removes no file that was already there until it has saved the new index,
+  and then none that this lists. This says nothing about crashes or other commands.
+
+**Querying**
+- If the files are intact:
+  - every clock edge in the span is judged exactly once, and no others are;
   - each margin is the least that any data edge of the whole capture leaves, wherever the chunks were
     cut, and a clock edge has a violation just when the data changes inside its window;
   - the two parts of a split span judge the same clock edges as the whole, with the same margins.
+- The query that's run has the signals, limits, edge and span of the parsed command line.
+- Each violation is printed once, in the order that it was judged, and nothing else is but the
+  summary. The summary's counts and worst margins are those of the same clock edges. How these
+  numbers are put into words is only tested.
+- A query that finishes exits with 1 if it printed a violation, and otherwise with 0. One that fails
+  exits with 2.
+
+Each of these is proved for one command, and no proof follows a capture from one command to the next.
+There's also one join that isn't proved. The timing checks' proofs suppose some things of the edges
+that they read, and the reader of the files is proved to give just those, but the prover can't look
+through the `with` in src/check.stet that puts the two together.
 
 ## What's checked as it runs
-- An index is only made, or read from disk, if its chunks have no gap and no overlap.
-- The index and each part of a chunk have to match their checksums as they're read, and a chunk's
-  edges have to be in order, inside the chunk, and as many as the index says.
+- The index and each part of a chunk have to match their checksums as they're read. That's what
+  notices a file that isn't intact.
+- An index is only read from disk if its chunks have no gap and no overlap.
+- Two chunks are only merged if each signal's edges alternate where they meet.
 
 ## What's only tested
-- Reading CSV, times and voltages, storing every sample and edge, and printing violations and the
-  summary. Whole queries are compared with a plain model that knows nothing of chunks.
-- Ingesting a capture again, or its export, gives identical chunks, and compacting changes no sample
-  and no answer.
+- Reading CSV and the command line, rounding and printing times and voltages, choosing each signal's
+  threshold, and all that `list`, `chunks` and `export` print.
+- Whole ingests, compactions, exports and queries are compared with a plain model that knows nothing
+  of chunks, on two to four signals with their own thresholds, and any two as the clock and the data.
+- Ingesting a capture again, or its export, gives identical chunks. Other samples need `--replace`.
+- A capture that the first version stored is still read.
+- A damaged file gives the right answer or an error.
 - After a kill, a power loss or a disk failure, a capture is the old one or the new one, and two
   commands at once act as if one ran after the other.
 
