@@ -52,7 +52,8 @@ file gives the bytes that were saved.
 - They hold each row that was parsed, once and in order, and just the edges between each sample and
   the next, wherever they were cut. So the edges depend only on the stored samples and thresholds.
 - Two neighboring samples give an edge just when they're on opposite sides of the threshold, and
-  it's within half a picosecond of the line's crossing. A signal's edges are in order, and alternate.
+  it's within half a picosecond of the line's crossing.
+- A signal's edges alternate, in order of time.
 
 **Storing**
 - If the files are intact, a chunk's edges and samples read back just as they were saved, unless the
@@ -61,15 +62,15 @@ file gives the bytes that were saved.
   the chunk and are as many as the index says.
 - Looking up a time gives the one chunk that contains it, and none only outside the capture.
 - Compacting gives chunks that tile the same span. If the files are intact, each holds just the
-  samples and edges that the old chunks did in its span. That it merges those that fit is only tested.
+  samples and edges that the old chunks did in its span. Which chunks it merges is only tested.
 - An ingest or a compaction removes no file that was already there until it has saved the new index,
   and then none that this lists. This says nothing about crashes or other commands.
 
 **Querying**
 - If the files are intact:
   - every clock edge in the span is judged exactly once, and no others are;
-  - each margin is the least that any data edge of the whole capture leaves, wherever the chunks were
-    cut, and a clock edge has a violation just when the data changes inside its window;
+  - each margin is the least that any data edge of the whole capture leaves, wherever the chunks
+    were cut, and a clock edge has a violation just when the data changes inside its window;
   - the two parts of a split span judge the same clock edges as the whole, with the same margins.
 - The query that's run has the signals, limits, edge and span of the parsed command line.
 - Each violation is printed once, in the order that it was judged, and nothing else is but the
@@ -78,7 +79,7 @@ file gives the bytes that were saved.
 - A query that finishes exits with 1 if it printed a violation, and otherwise with 0. One that fails
   exits with 2.
 
-Each of these is proved for one command, and no proof follows a capture from one command to the next.
+Each proof is about one command, and none follows a capture from one command to the next.
 There's also one join that isn't proved. The timing checks' proofs suppose some things of the edges
 that they read, and the reader of the files is proved to give just those, but the prover can't look
 through the `with` in src/check.stet that puts the two together.
@@ -93,7 +94,7 @@ through the `with` in src/check.stet that puts the two together.
 - Reading CSV and the command line, rounding and printing times and voltages, choosing each signal's
   threshold, and all that `list`, `chunks` and `export` print.
 - Whole ingests, compactions, exports and queries are compared with a plain model that knows nothing
-  of chunks, on two to four signals with their own thresholds, and any two as the clock and the data.
+  of chunks, on two to four signals with their own thresholds, and any two as clock and data.
 - Ingesting a capture again, or its export, gives identical chunks. Other samples need `--replace`.
 - A capture that the first version stored is still read.
 - A damaged file gives the right answer or an error.

@@ -75,6 +75,8 @@ Ingest is cli.Cli {
 }
 
 fn run_ingest(folder: Path, name: Name, file: Path?, options: Ingest) {
+  claim before store.save_index(_, index) { ingest.save_chunks returned index }
+
   settings = ingest.Settings {
     thresholds: options.thresholds.map(text => arguments.threshold(text)),
     time_unit: options.time_unit,
@@ -102,6 +104,8 @@ fn stored_hash(capture: Capture) -> u64? {
 fn run_query(folder: Path, name: Name, options: Query) -> u8 {
   // A script can trust the exit code: it's 1 just when a violation was printed.
   claim if succeeds { result == Int(Console.print called) }
+
+  claim never uses Stdout except [Console.print, io.write_stdout]
 
   // The violations, the summary and the exit code all come from one answer to what was asked.
   claim if succeeds {
@@ -146,6 +150,12 @@ fn signal_named(index: Index, name: Str) -> Size {
 }
 
 fn run_compact(folder: Path, name: Name, options: Compact) {
+  claim before store.save_index(_, index) {
+    any compacting.compact(_, stored, _) returned compacted {
+      compacted == index and Capture.index returned stored
+    }
+  }
+
   store.check_exists(folder, name)
   index = store.change(folder, name, capture => {
     compacting.compact(capture, capture.index(), options.chunk_samples)
