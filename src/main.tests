@@ -410,7 +410,7 @@ test "a change clears away what a killed one left, and no one else's files" with
     leftovers = [
       "t5ps-0123456789abcdef.chunk", ".t5ps-0123456789abcdef.chunk.7d3b35ce51760062.saving~",
     ]
-    others = ["trigger.txt", "backup.chunk"]
+    others = ["trigger.txt", "backup.chunk", "test.chunk", "t0ps-20d5fad78d882c42 (copy).chunk"]
     for name in leftovers[..] + others { write_file("traces/bus/chunks/{name}", "x") }
 
     expect run_command(each(Use.replace, Use.compact).arguments).exit_code == 0
