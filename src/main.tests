@@ -421,6 +421,21 @@ test "a change clears away what a killed one left, and no one else's files" with
   })
 }
 
+test "a change leaves every file whose name is only like one of its own" with scenarios {
+  with_bus(() => {
+    chunk = "t5ps-0123456789abcdef.chunk"
+    own = each(Text(chunk), ".{chunk}.7d3b35ce51760062.saving~")
+
+    // The program puts none of these anywhere in a name.
+    mark = each("x", "A", "+", " (copy)", "_old")
+    others = List.filled_by(own.size + 1, at => "traces/bus/chunks/{own[..at]}{mark}{own[at..]}")
+    for path in others { write_file(path, "x") }
+
+    expect run_command(each(Use.replace, Use.compact).arguments).exit_code == 0
+    expect others.filter(path => read_file_bytes(path) is none) == []
+  })
+}
+
 // What `ingest_bus` saved in the first version. A change to the format that still reads its own
 // files would pass every other test and proof, so don't make these again.
 const first_format = embed "first_format/"
