@@ -5,6 +5,7 @@ pub module
 part encoding_lemmas
 
 import bytes { Bytes }
+import codec
 import xxh
 import index/tiling { Entry, Section }
 import waveform/edges { Edge }
@@ -311,7 +312,16 @@ const file_suffix = ".chunk"
 pub fn file_name(entry: Entry) -> Text {
   var checksums = List<u8>()
   for section in entry.edges + [entry.samples] { checksums.put_le64(section.checksum) }
-  "t{entry.span.start}ps-{xxh.xxh64(checksums).hex(16)}{file_suffix}"
+  name_for(entry.span.start, xxh.xxh64(checksums))
 }
 
-pub fn is_file_name(name: Str) -> Bool { name.starts_with("t") and name.ends_with(file_suffix) }
+fn name_for(start: Int, hash: u64) -> Text { "t{start}ps-{hash.hex(16)}{file_suffix}" }
+
+// Whether this is exactly the name that a chunk with some start and hash would get.
+pub fn is_file_name(name: Str) -> Bool {
+  (start_text, some(hash_text)) =
+    name.trim_prefix("t").trim_suffix(file_suffix).cut_text("ps-") else return false
+  start = start_text.to_int() else return false
+  hash = codec.from_hex(hash_text)?.be64(0) else return false
+  name == name_for(start, hash)
+}

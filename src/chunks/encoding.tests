@@ -40,6 +40,10 @@ test "different chunks at the same time get different names" {
   expect file_name(low) != file_name(high) and is_file_name(file_name(low))
 }
 
+test "every chunk's name is known as one, so that its file can be cleared away" (entry: Entry) {
+  expect is_file_name(file_name(entry))
+}
+
 test "samples are only read if they start with the chunk, and go up inside it" {
   for (gaps, is_read) in [([0, 9], true), ([1, 8], false), ([0, 0], false), ([0, 10], false)] {
     contents = bytes.encode(SavedSamples { gaps, run_lengths: [1, 1], voltages: [0, 0] })

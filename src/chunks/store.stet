@@ -151,8 +151,14 @@ fn save_index(capture: Capture, index: Index) {
 // Leaves out any file that this program didn't make.
 fn Capture.files_other_than(self, kept: Set<Text>) -> List<Text> {
   @chunks.list_names().filter(name => {
-    (encoding.is_file_name(name) or file_trees.is_unfinished(name)) and not kept.has(name)
+    (encoding.is_file_name(name) or is_unfinished_chunk(name)) and not kept.has(name)
   })
+}
+
+// Until a save has finished, its file is named .NAME.HASH.saving~.
+fn is_unfinished_chunk(name: Str) -> Bool {
+  (saved_name, _) = name.trim_prefix(".").trim_suffix(".saving~").cut_last('.')
+  file_trees.is_unfinished(name) and encoding.is_file_name(saved_name)
 }
 
 fn Capture.remove_files(self, names: [Text]) {
