@@ -88,6 +88,9 @@ pub fn change<E>(store: Path, name: Name, build: fn(Capture) -> Index fails E) -
     }) or (not save_index called and any files_so_far(_) returned names { not names.has(removed) })
   }
 
+  // While it holds a lock, it never waits long for another, whose holder may be waiting for it.
+  claim before io.Folder.lock(_, wait, _) { wait <= 10s or io.Folder.lock never returned _ }
+
   claim never uses files except [
     files.read,
     io.make_folders,
