@@ -42,10 +42,12 @@ SPEC.md leaves these open. Each says what the program does for now.
 - A capture's name has only ASCII letters, digits, `_`, `-` and dots, and doesn't start with a dot.
 - Only times and voltages say whether an ingest has the same samples, so signals can be renamed
   without `--replace`.
-- An ingest or a compaction that succeeds clears away the files that a killed one left. It leaves
-  any file in the capture's folder that isn't named as the program's own are.
+- An ingest or a compaction that succeeds clears away the files that a killed one left, unless the
+  capture is being read. It leaves any file in the capture's folder that isn't named as the
+  program's own are.
 - Compacting only merges chunks. To make them smaller, ingest the capture again.
 - Reading goes on during an ingest or a compaction, and sees the old capture. That change then waits
-  for those readers before it removes the old chunks.
+  up to 5 s for the capture to have no readers, so that it can remove the old chunks. If it still has
+  some, the change succeeds and says so, and the next one removes them.
 - A command only notices damage in the parts that it reads. A query that meets some may have printed
   violations already, and prints no summary. `ingest --replace` mends a damaged capture.

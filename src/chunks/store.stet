@@ -3,7 +3,7 @@
 // A change saves its new chunks beside the old ones, and takes effect when it saves the index. Only
 // then are the old chunks removed. Changes take turns by a lock on the capture's folder. Readers
 // share a lock on `chunks`, which a change only needs in order to remove files, so reading goes on
-// during a long ingest.
+// during a long ingest. If the readers take too long, the files are left for the next change.
 pub module
 
 import file_trees
@@ -37,6 +37,7 @@ Problem is Shown {
 
 const index_name = "index"
 const chunks_name = "chunks"
+const wait_for_readers = 5s
 
 // A capture's folder, which is only lent out while its lock is held.
 pub type Capture { name: Text, folder: io.Folder, chunks: io.Folder }
@@ -121,11 +122,7 @@ pub fn change<E>(store: Path, name: Name, build: fn(Capture) -> Index fails E) -
   save_index(capture, index)
 
   unused = capture.files_other_than(Set.of(index.chunks.map(encoding.file_name)))
-  if not unused.is_empty() {
-    _no_readers = capture.chunks.lock()
-    capture.remove_files(unused)
-  }
-
+  if not unused.is_empty() { capture.remove_unless_being_read(unused) }
   index
 }
 
@@ -162,6 +159,16 @@ fn Capture.files_other_than(self, kept: Set<Text>) -> List<Text> {
 fn is_unfinished_chunk(name: Str) -> Bool {
   (saved_name, _) = name.trim_prefix(".").trim_suffix(".saving~").cut_last('.')
   file_trees.is_unfinished(name) and encoding.is_file_name(saved_name)
+}
+
+// A reader may be stalled in a pipe that leads to the next change, so it can't be waited out.
+fn Capture.remove_unless_being_read(self, names: [Text]) {
+  _no_readers = @chunks.lock(wait: wait_for_readers) catch io.Error { reason: :busy, .. } {
+    Log.line("{@name} is being read, so its old chunks stay until its next ingest or compaction")
+    return
+  }
+
+  @remove_files(names)
 }
 
 fn Capture.remove_files(self, names: [Text]) {
