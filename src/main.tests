@@ -162,6 +162,15 @@ test "ingesting the stored samples gives the same chunks as ingesting the origin
   })
 }
 
+test "an export has the same samples as a capture that has a negative zero" with scenarios {
+  with_tool(() => {
+    command = "ingest a - --threshold 1"
+    ingested = run_command(command, input: "t,a\n0,{each("-0.000", "-1e-9")}\n1,2\n")
+    expect ingested.exit_code == 0
+    expect run_command(command, input: run_command("export a").stdout) == ingested
+  })
+}
+
 const query_bus = "query bus --clock clk --data data"
 
 test "a query lists each violation, and then the worst margins" with scenarios {
