@@ -9,10 +9,16 @@ test "only a finite number is a voltage" {
   expect parse(each("", "high", "nan", "inf", "65520", "-1e9", "3.3V")) is none
 }
 
-test "every voltage reads back the same, and has its own level" {
+test "every voltage reads back the same" {
+  for bits in u16(0)..=0xffff {
+    voltage = Voltage.of(bits) else continue
+    expect parse(format(voltage)) == voltage
+  }
+}
+
+test "every voltage above zero has its own level, and its negative has the opposite" {
   for bits in u16(1)..0x7c00 {
     expect level(bits) > level(bits - 1) and level(bits | 0x8000) == -level(bits)
-    expect parse(format(bits)) == bits and parse(format(bits | 0x8000)) == bits | 0x8000
   }
 }
 
