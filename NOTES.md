@@ -41,7 +41,7 @@ SPEC.md leaves these open. Each says what the program does for now.
   refuses the whole capture.
 - A capture's name has only ASCII letters, digits, `_`, `-` and dots, and doesn't start with a dot.
 - Only times and voltages say whether an ingest has the same samples, so signals can be renamed
-  without `--replace`.
+  without `--replace`. A voltage of -0 keeps its sign, so it isn't the same sample as 0.
 - An ingest or a compaction that succeeds clears away the files that a killed one left, unless the
   capture is being read. It leaves any file in the capture's folder that isn't named as the
   program's own are.

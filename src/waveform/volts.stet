@@ -12,7 +12,12 @@ pub type Level = Int where -(1 << 40) <= it <= 1 << 40
 // Rounds a number of volts to the nearest F16. Returns none unless that's finite.
 pub fn parse(text: [u8]) -> Voltage? { Voltage.of(F16.from_f64(try text.to_float()).bits()) }
 
-pub fn format(voltage: Voltage) -> Text { "{F16.from_bits(voltage)}" }
+const negative_zero: Voltage = 0x8000
+
+// `parse` gives the same bits back. An F16 by itself would print a negative zero as 0.
+pub fn format(voltage: Voltage) -> Text {
+  if voltage == negative_zero { "-0" } else { "{F16.from_bits(voltage)}" }
+}
 
 // This reads the F16's fields itself, since a proof can follow that, and not a float's arithmetic.
 pub fn level(voltage: Voltage) -> Level {
