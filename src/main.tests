@@ -406,6 +406,15 @@ test "a damaged file gives the right answer or an error, and an ingest mends it"
   })
 }
 
+test "a damaged capture doesn't hide the others from the list" with scenarios {
+  with_bus(() => {
+    expect run_command("ingest adc other.csv --threshold 1").exit_code == 0
+    write_file("traces/adc/index", "x")
+    expect run_command("list")
+      == CommandResult { ..refusal("\"traces/adc/index\" is damaged"), stdout: bus_listing }
+  })
+}
+
 test "a missing chunk is an error" with scenarios {
   with_bus(() => {
     remove_file(path_of_chunk("20ns"))
