@@ -1,7 +1,7 @@
 // These tests run the real main on a simulated machine.
 import server/scenarios {
-  CommandResult, check_all_or_nothing, check_concurrent, read_file_bytes, remove_file, run_command,
-  write_file,
+  CommandResult, check_all_or_nothing, check_concurrent, main_host, read_file_bytes, remove_file,
+  run_command, write_file,
 }
 import ./model { ChunkSize, Offset, Question }
 
@@ -412,6 +412,32 @@ test "a damaged capture doesn't hide the others from the list" with scenarios {
     write_file("traces/adc/index", "x")
     expect run_command("list")
       == CommandResult { ..refusal("\"traces/adc/index\" is damaged"), stdout: bus_listing }
+  })
+}
+
+type Condition = good | damaged | index_denied | folder_denied
+
+test "the list has every good capture, and an error for each of the others" with scenarios {
+  with_tool(() => {
+    var stdout = "", bad = List<Text>()
+    for name in ["a", "b", "c"] {
+      listing = run_command("ingest {name} other.csv --threshold 1").stdout
+      condition = each(Condition.all)
+      match condition {
+        :good => stdout.add(listing)
+        :damaged => write_file("traces/{name}/index", "x")
+        :index_denied => main_host().edit_disk(disk => disk.denied.push("traces/{name}/index"))
+        :folder_denied => main_host().edit_disk(disk => disk.denied.push("traces/{name}"))
+      }
+
+      if condition != :good { bad.push(name) }
+    }
+
+    result = run_command("list")
+    expect result.stdout == stdout and result.exit_code == (if bad.is_empty() { 0 } else { 2 })
+    errors = result.stderr.lines()
+    expect errors.size == bad.size
+    for at, name in bad { expect errors[at].starts_with("tracestore: \"traces/{name}") }
   })
 }
 
