@@ -51,3 +51,5 @@ SPEC.md leaves these open. Each says what the program does for now.
   some, the change succeeds and says so, and the next one removes them.
 - A command only notices damage in the parts that it reads. A query that meets some may have printed
   violations already, and prints no summary. `ingest --replace` mends a damaged capture.
+- `list` gives an error for each name in the store that it can't read, lists the other captures, and
+  exits with 2.

@@ -164,10 +164,29 @@ fn run_compact(folder: Path, name: Name, options: Compact) {
   io.write_stdout(report.capture(name, index))
 }
 
-fn run_list(folder: Path) {
-  for name in store.capture_names(folder) {
-    store.read(folder, name, (_, index) => io.write_stdout(report.capture(name, index)))
+// Goes on past a capture that can't be read, and returns the exit code.
+fn run_list(folder: Path) -> u8 {
+  var exit_code: u8 = 0
+  for name in store.possible_names(folder) {
+    listing = listing_of(folder, name) catch e {
+      exit_code = io.report(2, "tracestore: {e}")
+      continue
+    }
+
+    io.write_stdout(listing)
   }
+
+  exit_code
+}
+
+// It's empty if this name isn't a capture's.
+fn listing_of(folder: Path, name: Name) -> Text {
+  var listing = ""
+  store.read(folder, name, (_, index) => {
+    listing = report.capture(name, index)
+  }) catch store.Problem.no_capture(_) {}
+
+  listing
 }
 
 fn run_chunks(folder: Path, name: Name, options: Chunks) {
@@ -201,7 +220,7 @@ fn run(options: Options) -> u8 {
     :ingest(name, file, ingest_options) => run_ingest(folder, name, file.path(), ingest_options)
     :query(name, query_options) => return run_query(folder, name, query_options)
     :compact(name, compact_options) => run_compact(folder, name, compact_options)
-    :list => run_list(folder)
+    :list => return run_list(folder)
     :chunks(name, chunks_options) => run_chunks(folder, name, chunks_options)
     :export(name, export_options) => run_export(folder, name, export_options)
   }

@@ -47,23 +47,16 @@ fn Capture.of(name: Str, take folder: io.Folder) -> Capture {
   Capture { name, folder, chunks }
 }
 
-// Returns the names of the store's captures, in order.
-pub fn capture_names(store: Path) -> List<Name> {
-  var names = List<Name>()
-  for name in io.list_names(store) {
-    if is_name(name) and has_capture(store, name) { names.push(name) }
-  }
-
-  names
+// Returns the names in the store that may be captures, in order. Reading one tells whether it is.
+pub fn possible_names(store: Path) -> List<Name> {
+  io.list_names(store).filter_map(name => Name.of(name))
 }
 
 // A folder has no index until its first ingest has finished.
-fn has_capture(store: Path, name: Name) -> Bool {
-  io.stat("{store}/{name}")?.kind == :folder and io.exists("{store}/{name}/{index_name}")
-}
-
 pub fn check_exists(store: Path, name: Name) {
-  if not has_capture(store, name) { fail Problem.no_capture(name) }
+  if io.stat("{store}/{name}")?.kind != :folder or not io.exists("{store}/{name}/{index_name}") {
+    fail Problem.no_capture(name)
+  }
 }
 
 // Lends out a capture and its index. No chunk that the index lists is removed meanwhile.
