@@ -10,7 +10,16 @@ SPEC.md leaves these open. Each says what the program does for now.
 - **Can a limit be negative,** as some datasheets' hold times are? A negative limit is refused.
 - **Should a threshold have hysteresis?** It has none, so noise at the threshold counts as edges.
 - **What if a check window runs off the start or the end of the capture?** The clock edge is judged
-  on what was captured, and the summary counts such windows.
+  on what was captured, and the summary counts such windows. They don't change the exit code.
+- **Should a query that judged no clock edge pass?** It says that it judged 0, and exits with 0. So
+  a script sees a pass if the threshold is wrong, or the span is outside the capture.
+- **Should an ingest notice a CSV that was cut short?** It can't tell, since a CSV has no end mark,
+  and the last line needs no newline. A last `1.2e-03` that's cut to `1.2` is stored as 1.2 V. If
+  the export fails in `export a | ingest a - --replace`, the part that it printed replaces the whole
+  capture. Without `--replace`, that's refused. A rig could give its count of samples to check.
+- **Should renaming signals need `--replace`?** Only times and voltages say whether an ingest has
+  the same samples. So the same rows with `clk` and `data` swapped in the header overwrite the
+  capture without it, and change its answers, as a new threshold does.
 
 ## Rules that must always hold
 1. A capture's chunks tile it: no moment is in two chunks, and none falls between two.
@@ -32,23 +41,23 @@ SPEC.md leaves these open. Each says what the program does for now.
 - Data edges outside the span still count against the clock edges inside it.
 - The summary gives the worst margins even if they're positive, and the earliest of equal ones.
   There's no margin on a side where the data never changes in the capture.
-- A span may reach outside the capture, or be empty. If it has no clock edges, the query says that
-  it judged 0, and exits with 0.
+- A span may reach outside the capture, or be empty.
 - The clock and the data have to be different signals.
 - A capture runs from its first sample to 1 ps after its last. A chunk starts at its first sample.
 - A CSV's times are rounded to the nearest picosecond, and then have to go up. A time on the command
   line has to be whole picoseconds. Blank lines after the header are skipped, and one bad line
   refuses the whole capture.
 - A capture's name has only ASCII letters, digits, `_`, `-` and dots, and doesn't start with a dot.
-- Only times and voltages say whether an ingest has the same samples, so signals can be renamed
-  without `--replace`. A voltage of -0 keeps its sign, so it isn't the same sample as 0.
+- A voltage of -0 keeps its sign, so it isn't the same sample as 0.
+- A capture's folder can't be a link that leads out of the store, though the store can be a link.
 - An ingest or a compaction that succeeds clears away the files that a killed one left, unless the
   capture is being read. It leaves any file in the capture's folder that isn't named as the
   program's own are.
 - Compacting only merges chunks. To make them smaller, ingest the capture again.
 - Reading goes on during an ingest or a compaction, and sees the old capture. That change then waits
-  up to 5 s for the capture to have no readers, so that it can remove the old chunks. If it still has
-  some, the change succeeds and says so, and the next one removes them.
+  up to 5 s for the capture to have no readers, so that it can remove the old chunks. If it still
+  has some, the change succeeds, and says that it left them for the next one.
+- An ingest or a compaction waits, for however long it takes, for another of the same capture.
 - A command only notices damage in the parts that it reads. A query that meets some may have printed
   violations already, and prints no summary. `ingest --replace` mends a damaged capture.
 - `list` gives an error for each name in the store that it can't read, lists the other captures, and

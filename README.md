@@ -64,7 +64,9 @@ file gives the bytes that were saved.
 - Compacting gives chunks that tile the same span. If the files are intact, each holds just the
   samples and edges that the old chunks did in its span. Which chunks it merges is only tested.
 - An ingest or a compaction removes no file that was already there until it has saved the new index,
-  and then none that this lists. This says nothing about crashes or other commands.
+  and then none that this lists. This says nothing about crashes or other commands. That it
+  overwrites no chunk with a different one, and leaves other people's files, is only tested.
+- Once an ingest or a compaction has its turn, it never waits more than 10 s for a lock.
 
 **Querying**
 - If the files are intact:
@@ -91,13 +93,15 @@ through the `with` in src/check.stet that puts the two together.
 - Two chunks are only merged if each signal's edges alternate where they meet.
 
 ## What's only tested
-- Reading CSV and the command line, rounding and printing times and voltages, choosing each signal's
-  threshold, and all that `list`, `chunks` and `export` print.
+- Reading CSV and the command line, rounding and printing times and voltages, working out a stored
+  voltage's value, choosing each signal's threshold, and all that `list`, `chunks` and `export`
+  print.
 - Whole ingests, compactions, exports and queries are compared with a plain model that knows nothing
   of chunks, on two to four signals with their own thresholds, and any two as clock and data.
 - Ingesting a capture again, or its export, gives identical chunks. Other samples need `--replace`.
 - A capture that the first version stored is still read.
-- A damaged file gives the right answer or an error.
+- A damaged file gives the right answer or an error, and hides no other capture from `list`.
+- An export that's stalled in a pipe still gives the whole old capture, and doesn't hang a change.
 - After a kill, a power loss or a disk failure, a capture is the old one or the new one, and two
   commands at once act as if one ran after the other.
 
