@@ -17,7 +17,7 @@ awk 'BEGIN { print "time,a"; for (i = 0; i < 200000; i++) printf "%d,%d\n", i, i
   wait "$compaction"
 }
 
-# The compaction left the old chunks for the export to finish with, and the ingest cleared them away.
+# The compaction left the old chunks for the export, and the ingest cleared them away.
 grep -qF 'its old chunks stay' err
 grep -qF '200,000 samples in 4 chunks' reingested
 "$PROGRAM" export a | cmp - a.csv
