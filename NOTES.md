@@ -3,14 +3,6 @@
 ## Open questions
 SPEC.md leaves these open. Each says what the program does for now.
 
-- **What format do the rigs write?** A capture is read as CSV: a time column, and then a column of
-  volts for each signal.
-- **Is a data edge at the very time of a clock edge a setup or a hold violation?** It's both, unless
-  that limit is 0, so that neither check can miss it.
-- **Can a limit be negative,** as some datasheets' hold times are? A negative limit is refused.
-- **Should a threshold have hysteresis?** It has none, so noise at the threshold counts as edges.
-- **What if a check window runs off the start or the end of the capture?** The clock edge is judged
-  on what was captured, and the summary counts such windows. They don't change the exit code.
 - **Should a query that judged no clock edge pass?** It says that it judged 0, and exits with 0. So
   a script sees a pass if the threshold is wrong, or the span is outside the capture.
 - **Should an ingest notice a CSV that was cut short?** It can't tell, since a CSV has no end mark,
@@ -36,7 +28,10 @@ SPEC.md leaves these open. Each says what the program does for now.
 ## Other rules
 - A signal is high at its threshold and above. A sample that only touches the threshold from below
   gives a rising and a falling edge at the same time.
-- A limit that's met exactly isn't violated.
+- A threshold has no hysteresis, so noise at the threshold counts as edges.
+- A limit that's met exactly isn't violated. A negative limit is refused.
+- A data edge at the very time of a clock edge violates both setup and hold, unless that limit is 0.
+- A window that runs off the capture is judged on what was captured, and is counted in the summary.
 - A clock edge has at most one violation of each kind, for the nearest data edge on that side.
 - Data edges outside the span still count against the clock edges inside it.
 - The summary gives the worst margins even if they're positive, and the earliest of equal ones.
@@ -44,6 +39,7 @@ SPEC.md leaves these open. Each says what the program does for now.
 - A span may reach outside the capture, or be empty.
 - The clock and the data have to be different signals.
 - A capture runs from its first sample to 1 ps after its last. A chunk starts at its first sample.
+- Captures are CSV, and the last line needs no newline.
 - A CSV's times are rounded to the nearest picosecond, and then have to go up. A time on the command
   line has to be whole picoseconds. Blank lines after the header are skipped, and one bad line
   refuses the whole capture.
