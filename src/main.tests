@@ -203,6 +203,46 @@ test "a span with no violation exits with 0, and still has its margins" with sce
   })
 }
 
+const no_edge_message = "tracestore: no clock edge was judged\n"
+
+test "a query that judged no clock edge exits with 3, and says so" with scenarios {
+  // The clock never reaches 3 V. The spans are outside the capture, between two edges and empty.
+  (threshold, span) = each(
+    (3, ""),
+    (1, "--from 1h"),
+    (1, "--to -1ns"),
+    (1, "--from 6ns --to 25ns"),
+    (1, "--from 5ns --to 5ns"),
+  )
+  with_tool(() => {
+    expect run_command("ingest bus bus.csv --threshold {threshold}").exit_code == 0
+    stdout = """
+      clock edges judged: 0
+      setup: 0 violations, no margin measured
+      hold: 0 violations, no margin measured
+
+      """
+    expect run_command("{query_bus} --setup 3ns --hold 4ns {span}")
+      == CommandResult { exit_code: 3, stdout, stderr: no_edge_message }
+  })
+}
+
+test "one judged clock edge passes, even with steady data and a window off the capture"
+    with scenarios {
+  with_tool(() => {
+    ingested = run_command("ingest bus - --threshold 1", input: "t,clk,data\n0,0,0\n2,2,0\n")
+    expect ingested.exit_code == 0
+    stdout = """
+      clock edges judged: 1
+      setup: 0 violations, no margin measured
+      hold: 0 violations, no margin measured
+      windows that run off the capture: 1
+
+      """
+    expect run_command("{query_bus} --setup 1h --hold 1h") == CommandResult { stdout }
+  })
+}
+
 test "a query that makes no sense is refused" with scenarios {
   with_bus(() => {
     expect run_command("{query_bus} --setup -1ns --hold 0") == refusal("--setup can't be negative")
