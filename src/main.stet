@@ -105,6 +105,15 @@ fn run_query(folder: Path, name: Name, options: Query) -> u8 {
   // A script can trust the exit code: it's 1 just when a violation was printed.
   claim if succeeds { result == Int(Console.print called) }
 
+  // A board is never signed off unchecked: a pass has a clock edge, and no negative margin.
+  claim if succeeds and result == 0 {
+    any check.print_violations(_, _, _) returned summary {
+      summary.verdicts.size > 0 and every verdict in summary.verdicts {
+        (verdict.setup_margin else 0) >= 0 and (verdict.hold_margin else 0) >= 0
+      }
+    }
+  }
+
   claim never uses Stdout except [Console.print, io.write_stdout]
 
   // The violations, the summary and the exit code all come from one answer to what was asked.

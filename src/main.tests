@@ -323,8 +323,13 @@ test "a query matches the model, wherever the chunks were cut" (
     ingest_model(capture, size)
     for (from, to) in [(min(ends[0], ends[1]), max(ends[0], ends[1])), (0, 60)] {
       stdout = model.answer(capture, question, from, to)
-      exit_code = Int(stdout.contains("violation at"))
-      expect query_model(capture, question, from, to) == CommandResult { exit_code, stdout }
+      expected = if stdout.starts_with("clock edges judged: 0\n") {
+        CommandResult { exit_code: 3, stdout, stderr: no_edge_message }
+      } else {
+        CommandResult { exit_code: Int(stdout.contains("violation at")), stdout }
+      }
+
+      expect query_model(capture, question, from, to) == expected
     }
   })
 }
