@@ -3,8 +3,6 @@
 ## Open questions
 SPEC.md leaves these open. Each says what the program does for now.
 
-- **Should a query that judged no clock edge pass?** It says that it judged 0, and exits with 0. So
-  a script sees a pass if the threshold is wrong, or the span is outside the capture.
 - **Should an ingest notice a CSV that was cut short?** It can't tell, since a CSV has no end mark,
   and the last line needs no newline. A last `1.2e-03` that's cut to `1.2` is stored as 1.2 V. If
   the export fails in `export a | ingest a - --replace`, the part that it printed replaces the whole
@@ -24,6 +22,7 @@ SPEC.md leaves these open. Each says what the program does for now.
 6. Compacting changes no sample and no answer.
 7. A crash, a full disk or a second command never costs me a stored capture, and a damaged file
    gives me an error and never a wrong answer.
+8. A query exits with 0 only if it judged at least one clock edge and found no violation.
 
 ## Other rules
 - A signal is high at its threshold and above. A sample that only touches the threshold from below
@@ -37,6 +36,8 @@ SPEC.md leaves these open. Each says what the program does for now.
 - The summary gives the worst margins even if they're positive, and the earliest of equal ones.
   There's no margin on a side where the data never changes in the capture.
 - A span may reach outside the capture, or be empty.
+- One judged clock edge and no violation is a pass, even if the data never changes or windows run
+  off the capture.
 - The clock and the data have to be different signals.
 - A capture runs from its first sample to 1 ps after its last. A chunk starts at its first sample.
 - Captures are CSV, and the last line needs no newline.

@@ -19,8 +19,9 @@ The query prints each violation, at its clock edge's time, and then a summary:
     hold: 1 violation, worst margin -1.5ns at 25ns
 
 A margin is how much longer the data was steady than the limit asks, so a negative one is a
-violation. A query exits with 0 if it finds none, and with 1 if it does. A command that's refused,
-or that meets a damaged file, exits with 2.
+violation. A query exits with 1 if it finds one, and with 0 if it judged at least one clock edge and
+found none. If it judged no clock edge, as with a wrong threshold or span, it says so on standard
+error and exits with 3. A command that's refused, or that meets a damaged file, exits with 2.
 
     ./tracestore query bus --clock clk --data data --setup 3ns --hold 4ns --edge both --from 10ns --to 40ns
     ./tracestore chunks bus --at 25ns     # the chunk that contains a time, or without --at, all of them
@@ -78,8 +79,8 @@ file gives the bytes that were saved.
 - Each violation is printed once, in the order that it was judged, and nothing else is but the
   summary. The summary's counts and worst margins are those of the same clock edges. How these
   numbers are put into words is only tested.
-- A query that finishes exits with 1 if it printed a violation, and otherwise with 0. One that fails
-  exits with 2.
+- A query that finishes exits with 1 if it printed a violation, with 3 if it judged no clock edge,
+  and otherwise with 0. One that fails exits with 2.
 
 Each proof is about one command, and none follows a capture from one command to the next.
 There's also one join that isn't proved. The timing checks' proofs suppose some things of the edges

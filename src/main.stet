@@ -1,5 +1,5 @@
-// The command line. It exits with 1 if a query found a violation, and with 2 if it couldn't do what
-// was asked.
+// The command line. It exits with 1 if a query found a violation, with 2 if it couldn't do what was
+// asked, and with 3 if a query judged no clock edge.
 import cli
 import error
 import io
@@ -103,7 +103,7 @@ fn stored_hash(capture: Capture) -> u64? {
 // Returns the exit code.
 fn run_query(folder: Path, name: Name, options: Query) -> u8 {
   // A script can trust the exit code: it's 1 just when a violation was printed.
-  claim if succeeds { result == Int(Console.print called) }
+  claim if succeeds { (result == 1) == (Console.print called) }
 
   // A board is never signed off unchecked: a pass has a clock edge, and no negative margin.
   claim if succeeds and result == 0 {
@@ -123,7 +123,7 @@ fn run_query(folder: Path, name: Name, options: Query) -> u8 {
         and check.printed() == check.lines_for(summary.verdicts)
         and io.write_stdout.calls.size == 1
         and (any io.write_stdout(text) returned _ { text == report.summary(summary).bytes })
-        and result == Int(summary.has_violations())
+        and result == if summary.verdicts.size == 0 { 3 } else { Int(summary.has_violations()) }
     }
   }
 
@@ -139,6 +139,9 @@ fn run_query(folder: Path, name: Name, options: Query) -> u8 {
     summary = check.print_violations(capture, index, query)
     io.write_stdout(report.summary(summary))
     if summary.has_violations() { exit_code = 1 }
+    if summary.clock_edges == 0 {
+      exit_code = io.report(3, "tracestore: no clock edge was judged")
+    }
   })
 
   exit_code
