@@ -119,6 +119,20 @@ test "the least change to one sample makes it another capture" with scenarios {
   })
 }
 
+const other_names = "the capture bus has other signal names. To overwrite it, add --replace"
+
+test "the same rows under swapped names need --replace" with scenarios {
+  with_bus(() => {
+    swapped = bus_csv.replace("clk,data", "data,clk")
+    before = whole_state().map(command => run_command(command))
+    expect run_command("ingest bus - --threshold 1", input: swapped) == refusal(other_names)
+    expect whole_state().map(command => run_command(command)) == before
+
+    expect run_command("ingest bus - --threshold 1 --replace", input: swapped).exit_code == 0
+    expect run_command("export bus").stdout.starts_with("time,data,clk\n")
+  })
+}
+
 // Leaves out the hash in each file's name.
 fn chunks_of(arguments: Str) -> List<Text> {
   run_command("chunks {arguments}").stdout.lines().map(line => Text(line.cut_last('-').0))
@@ -539,6 +553,9 @@ test "a capture that the first version stored is still read, and known again" wi
       expect run_command("--store old {command}") == run_command(command)
     }
 
+    renamed = bus_csv.replace("clk", "clock")
+    expect run_command("--store old ingest bus - --threshold 1", input: renamed)
+      == refusal(other_names)
     expect run_command("--store old {ingest_bus}") == CommandResult { stdout: bus_listing }
   })
 }
