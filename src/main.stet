@@ -77,6 +77,18 @@ Ingest is cli.Cli {
 fn run_ingest(folder: Path, name: Name, file: Path?, options: Ingest) {
   claim before store.save_index(_, index) { ingest.save_chunks returned index }
 
+  // Without --replace, each stored signal's name still leads to the same column of the same
+  // samples.
+  claim before store.save_index(_, index) {
+    options.replace
+      or Capture.index failed store.Problem.no_capture(_)
+      or any Capture.index(_) returned stored {
+        index.samples_hash == stored.samples_hash
+          and index.signals.size == stored.signals.size
+          and every at, signal in stored.signals { index.signals[at].name == signal.name }
+      }
+  }
+
   settings = ingest.Settings {
     thresholds: options.thresholds.map(text => arguments.threshold(text)),
     time_unit: options.time_unit,

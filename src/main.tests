@@ -133,6 +133,82 @@ test "the same rows under swapped names need --replace" with scenarios {
   })
 }
 
+// Any two of these differ, if only in order, in case, or in where one name ends.
+const signal_lists: List<List<Text>> = [
+  ["a"],
+  ["a", "b"],
+  ["b", "a"],
+  ["a", "B"],
+  ["c", "b"],
+  ["a", "b", "c"],
+  ["a", "c", "b"],
+  ["ab", "c"],
+  ["a", "bc"],
+  ["a,b", "c"],
+  ["a", "b,c"],
+]
+
+// Each column has volts of its own.
+fn csv_of(time_name: Str, names: [Text]) -> Text {
+  header = names.map(name => "\"{name.replace("\"", "\"\"")}\"").join(",")
+  row = List.filled_by(names.size, at => "{at}").join(",")
+  "{time_name},{header}\n0,{row}\n1,{row}\n"
+}
+
+test "without --replace, only the same names are accepted, and the export never changes"
+    with scenarios {
+  stored = signal_lists[each(0..signal_lists.size)]
+  with_tool(() => {
+    expect run_command("ingest bus - --threshold 1", input: csv_of("time", stored)).exit_code == 0
+    exported = run_command("export bus")
+    for names in signal_lists {
+      command = "ingest bus - --threshold 2 --chunk-samples 1"
+      result = run_command(command, input: csv_of("seconds", names))
+      if names == stored {
+        expect result.exit_code == 0
+      } else {
+        expect result.exit_code == 2 and result.stderr.contains("add --replace")
+      }
+
+      expect run_command("export bus") == exported
+    }
+  })
+}
+
+// A CSV writer or reader might treat any of these specially.
+const name_pieces: List<Text> = [
+  "",
+  " ",
+  ",",
+  "\"",
+  "'",
+  "=",
+  "-",
+  "#",
+  ";",
+  "\\",
+  "1",
+  "time",
+  "\u{a0}",
+  "\u{feff}",
+  "e\u{301}",
+]
+
+test "a capture's own export never needs --replace, whatever its signals are called"
+    with scenarios {
+  first = name_pieces[each(0..name_pieces.size)]
+  with_tool(() => {
+    command = "ingest bus - --threshold 1"
+    for second in name_pieces {
+      names: List<Text> = ["{first}{second}", "{first}x{second}"]
+      input = csv_of("t", names.filter(name => not name.is_blank()))
+      ingested = run_command("{command} --replace", input: input)
+      expect ingested.exit_code == 0
+      expect run_command(command, input: run_command("export bus").stdout) == ingested
+    }
+  })
+}
+
 // Leaves out the hash in each file's name.
 fn chunks_of(arguments: Str) -> List<Text> {
   run_command("chunks {arguments}").stdout.lines().map(line => Text(line.cut_last('-').0))
