@@ -7,9 +7,6 @@ SPEC.md leaves these open. Each says what the program does for now.
   and the last line needs no newline. A last `1.2e-03` that's cut to `1.2` is stored as 1.2 V. If
   the export fails in `export a | ingest a - --replace`, the part that it printed replaces the whole
   capture. Without `--replace`, that's refused. A rig could give its count of samples to check.
-- **Should renaming signals need `--replace`?** Only times and voltages say whether an ingest has
-  the same samples. So the same rows with `clk` and `data` swapped in the header overwrite the
-  capture without it, and change its answers, as a new threshold does.
 
 ## Rules that must always hold
 1. A capture's chunks tile it: no moment is in two chunks, and none falls between two.
@@ -23,6 +20,9 @@ SPEC.md leaves these open. Each says what the program does for now.
 7. A crash, a full disk or a second command never costs me a stored capture, and a damaged file
    gives me an error and never a wrong answer.
 8. A query exits with 0 only if it judged at least one clock edge and found no violation.
+9. Without `--replace`, no ingest changes the samples that I get back under a signal's name.
+   Ingesting a capture's own whole export over it never needs `--replace`, whatever its signals are
+   called.
 
 ## Other rules
 - A signal is high at its threshold and above. A sample that only touches the threshold from below
@@ -45,6 +45,7 @@ SPEC.md leaves these open. Each says what the program does for now.
   line has to be whole picoseconds. Blank lines after the header are skipped, and one bad line
   refuses the whole capture.
 - A capture's name has only ASCII letters, digits, `_`, `-` and dots, and doesn't start with a dot.
+- Spaces and CSV quotes around a signal's name aren't part of it, so changing them is no renaming.
 - A voltage of -0 keeps its sign, so it isn't the same sample as 0.
 - A capture's folder can't be a link that leads out of the store, though the store can be a link.
 - An ingest or a compaction that succeeds clears away the files that a killed one left, unless the

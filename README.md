@@ -37,8 +37,9 @@ error and exits with 3. A command that's refused, or that meets a damaged file, 
 - Times are kept to the picosecond, up to 46 days either side of 0. Voltages and thresholds are kept
   as 16-bit floats, which have about three digits. An edge is where a straight line between two
   stored samples meets the threshold.
-- Ingesting the same samples under the same name again is allowed, as to change a threshold. Other
-  samples need `--replace`.
+- Ingesting a capture again is allowed, as to change a threshold or the chunk size. It needs the same
+  samples and exactly the same signal names, in the same order, or else `--replace`. The time
+  column's name doesn't count.
 
 On one core, 30 million samples of four signals (1.3 GB of CSV) took 11 s and 9 MB of memory to
 ingest, and 265 MB on disk. A query over all of them took 0.3 s.
@@ -55,6 +56,9 @@ file gives the bytes that were saved.
 - Two neighboring samples give an edge just when they're on opposite sides of the threshold, and
   it's within half a picosecond of the line's crossing.
 - A signal's edges alternate, in order of time.
+- Without `--replace`, a stored capture is only overwritten by one with the same signal names, in
+  the same order, and the same 64-bit hash of its samples. That other samples give another hash is
+  only tested.
 
 **Storing**
 - If the files are intact, a chunk's edges and samples read back just as they were saved, unless the
@@ -99,7 +103,8 @@ through the `with` in src/check.stet that puts the two together.
   print.
 - Whole ingests, compactions, exports and queries are compared with a plain model that knows nothing
   of chunks, on two to four signals with their own thresholds, and any two as clock and data.
-- Ingesting a capture again, or its export, gives identical chunks. Other samples need `--replace`.
+- Ingesting a capture again, or its export, gives identical chunks. Its export needs no `--replace`,
+  whatever its signals are called.
 - A capture that the first version stored is still read.
 - A damaged file gives the right answer or an error, and hides no other capture from `list`.
 - An export that's stalled in a pipe still gives the whole old capture, and doesn't hang a change.

@@ -35,7 +35,7 @@ data Ingest {
   thresholds: List<Text>,               // a threshold for all signals, or for one
   time_unit: Unit = :s,                 // the unit of the time column
   chunk_samples: SampleCount = 65_536,  // the samples in each chunk
-  replace: Bool,                        // overwrite a capture of this name that has other samples
+  replace: Bool,                        // overwrite a capture with other samples or signal names
 }
 
 data Query {
@@ -96,20 +96,28 @@ fn run_ingest(folder: Path, name: Name, file: Path?, options: Ingest) {
   }
 
   index = store.change(folder, name, capture => {
-    protected = if options.replace { none } else { stored_hash(capture) }
+    protected = if options.replace { none } else { stored_index(capture) }
     built = ingest.save_chunks(capture, io.reader_or_stdin(file), settings)
-    if protected is some(hash) and hash != built.samples_hash {
-      fail error.other("the capture {name} has other samples. To overwrite it, add --replace")
-    }
-
+    if protected is some(stored) { check_same_capture(name, stored, built) }
     built
   })
 
   io.write_stdout(report.capture(name, index))
 }
 
-fn stored_hash(capture: Capture) -> u64? {
-  capture.index().samples_hash catch store.Problem.no_capture(_) { none }
+fn stored_index(capture: Capture) -> Index? {
+  capture.index() catch store.Problem.no_capture(_) { none }
+}
+
+// The thresholds and the cuts between chunks may differ.
+fn check_same_capture(name: Name, stored: Index, built: Index) {
+  if built.samples_hash != stored.samples_hash {
+    fail error.other("the capture {name} has other samples. To overwrite it, add --replace")
+  }
+
+  if built.signal_names() != stored.signal_names() {
+    fail error.other("the capture {name} has other signal names. To overwrite it, add --replace")
+  }
 }
 
 // Returns the exit code.

@@ -54,6 +54,8 @@ pub fn Index.span(self) -> Span {
   Span { start: @chunks[0].span.start, end: @chunks[@chunks.size - 1].span.end }
 }
 
+pub fn Index.signal_names(self) -> List<Text> { @signals.map(signal => signal.name) }
+
 pub fn Index.find_signal(self, name: Str) -> Size? {
   @signals.find_where(signal => signal.name == name)
 }
