@@ -209,6 +209,21 @@ test "a capture's own export never needs --replace, whatever its signals are cal
   })
 }
 
+fn wrong_count(expected: Int, found: Int) -> CommandResult {
+  refusal("--samples is {expected}, but the CSV has {found}")
+}
+
+const three_rows_csv = "time,clk,data\n0,0,0\n10e-9,2,4\n\n20e-9,0,4\n \n"
+
+test "a CSV with fewer samples than --samples doesn't replace a capture" with scenarios {
+  with_bus(() => {
+    before = whole_state().map(command => run_command(command))
+    command = "ingest bus - --threshold 1 --chunk-samples 2 --replace --samples 6"
+    expect run_command(command, input: three_rows_csv) == wrong_count(6, 3)
+    expect whole_state().map(read => run_command(read)) == before
+  })
+}
+
 // Leaves out the hash in each file's name.
 fn chunks_of(arguments: Str) -> List<Text> {
   run_command("chunks {arguments}").stdout.lines().map(line => Text(line.cut_last('-').0))
