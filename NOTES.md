@@ -1,12 +1,7 @@
 # Notes
 
 ## Open questions
-SPEC.md leaves these open. Each says what the program does for now.
-
-- **Should an ingest notice a CSV that was cut short?** It can't tell, since a CSV has no end mark,
-  and the last line needs no newline. A last `1.2e-03` that's cut to `1.2` is stored as 1.2 V. If
-  the export fails in `export a | ingest a - --replace`, the part that it printed replaces the whole
-  capture. Without `--replace`, that's refused. A rig could give its count of samples to check.
+None.
 
 ## Rules that must always hold
 1. A capture's chunks tile it: no moment is in two chunks, and none falls between two.
@@ -23,6 +18,7 @@ SPEC.md leaves these open. Each says what the program does for now.
 9. Without `--replace`, no ingest changes the samples that I get back under a signal's name.
    Ingesting a capture's own whole export over it never needs `--replace`, whatever its signals are
    called.
+10. An ingest with `--samples N` stores exactly N samples, or changes no capture.
 
 ## Other rules
 - A signal is high at its threshold and above. A sample that only touches the threshold from below
@@ -44,6 +40,8 @@ SPEC.md leaves these open. Each says what the program does for now.
 - A CSV's times are rounded to the nearest picosecond, and then have to go up. A time on the command
   line has to be whole picoseconds. Blank lines after the header are skipped, and one bad line
   refuses the whole capture.
+- An ingest reports a bad line ahead of a wrong count for `--samples`, and that ahead of a need for
+  `--replace`. An empty input has a count of 0. Without `--replace`, a damaged index comes first.
 - A capture's name has only ASCII letters, digits, `_`, `-` and dots, and doesn't start with a dot.
 - Spaces and CSV quotes around a signal's name aren't part of it, so changing them is no renaming.
 - A voltage of -0 keeps its sign, so it isn't the same sample as 0.

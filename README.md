@@ -37,9 +37,13 @@ error and exits with 3. A command that's refused, or that meets a damaged file, 
 - Times are kept to the picosecond, up to 46 days either side of 0. Voltages and thresholds are kept
   as 16-bit floats, which have about three digits. An edge is where a straight line between two
   stored samples meets the threshold.
-- Ingesting a capture again is allowed, as to change a threshold or the chunk size. It needs the same
-  samples and exactly the same signal names, in the same order, or else `--replace`. The time
+- Ingesting a capture again is allowed, as to change a threshold or the chunk size. It needs the
+  same samples and exactly the same signal names, in the same order, or else `--replace`. The time
   column's name doesn't count.
+- `ingest --samples N` refuses a CSV that has more or fewer than N samples, even with `--replace`,
+  and changes no capture. The header and blank lines don't count. A CSV has no end mark, so without
+  `--samples` one that was cut short may be accepted. Even with it, a cut inside the very last
+  number can't be noticed: `1.2e-03` that's cut to `1.2` is stored as 1.2 V.
 
 On one core, 30 million samples of four signals (1.3 GB of CSV) took 11 s and 9 MB of memory to
 ingest, and 265 MB on disk. A query over all of them took 0.3 s.
@@ -56,6 +60,7 @@ file gives the bytes that were saved.
 - Two neighboring samples give an edge just when they're on opposite sides of the threshold, and
   it's within half a picosecond of the line's crossing.
 - A signal's edges alternate, in order of time.
+- With `--samples N`, an index is only saved if its chunks hold exactly N samples.
 - Without `--replace`, a stored capture is only overwritten by one with the same signal names, in
   the same order, and the same 64-bit hash of its samples. That other samples give another hash is
   only tested.
@@ -105,6 +110,7 @@ through the `with` in src/check.stet that puts the two together.
   of chunks, on two to four signals with their own thresholds, and any two as clock and data.
 - Ingesting a capture again, or its export, gives identical chunks. Its export needs no `--replace`,
   whatever its signals are called.
+- A CSV that's refused for its count or its names leaves the stored capture as it was.
 - A capture that the first version stored is still read.
 - A damaged file gives the right answer or an error, and hides no other capture from `list`.
 - An export that's stalled in a pipe still gives the whole old capture, and doesn't hang a change.

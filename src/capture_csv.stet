@@ -36,11 +36,13 @@ pub fn parse_header(line: [u8]) -> List<Text> {
 pub type RowReader {
   unit: Unit,
   latest_time: SampleTime? = none,
+  pub readonly count: Size = 0,
   pub readonly voltages: List<Voltage>,                            // of the latest row
   pub readonly samples: ProofOnly<List<Sample>> = proof_only([]),  // every row so far
 }
   claim every at in 1..@samples.size { @samples[at - 1].time < @samples[at].time }
   claim @latest_time == @samples.last()?.time
+  claim @count == @samples.size
 
 pub fn RowReader.new(signal_count: Size, unit: Unit) -> RowReader {
   RowReader { unit, voltages: List.filled(signal_count, Voltage(0)) }
@@ -69,6 +71,7 @@ pub fn RowReader.read(edit self, line: [u8]) -> SampleTime {
 
   if rest is not none { fail Problem.wrong_cell_count }
   @latest_time = time
+  @count += 1
   @samples = proof_only(@samples + [Sample { time, voltages: @voltages }])
   time
 }

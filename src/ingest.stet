@@ -12,11 +12,17 @@ import ./capture_csv { RowReader }
 // A threshold for one signal, or with no name, for those that have none of their own.
 pub data Threshold { signal: Text?, voltage: Voltage }
 
-pub data Settings { thresholds: List<Threshold>, time_unit: Unit, chunk_samples: SampleCount }
+pub data Settings {
+  thresholds: List<Threshold>,
+  time_unit: Unit,
+  chunk_samples: SampleCount,
+  expected_samples: SampleCount?,
+}
 
 pub type Problem =
   | bad_line(number: Int, reason: capture_csv.Problem)
   | no_samples
+  | wrong_count(expected: SampleCount, found: Size)
   | no_threshold(signal: Text)
   | unknown_signal(Text)
 
@@ -25,6 +31,7 @@ Problem is Shown {
     match self {
       :bad_line(number, reason) => "line {number}: {reason.message}"
       :no_samples => "the capture has no samples"
+      :wrong_count(expected, found) => "--samples is {expected}, but the CSV has {found}"
       :no_threshold(signal) => "the signal {signal} needs a --threshold"
       :unknown_signal(signal) => "--threshold names {signal}, which isn't in the header"
     }
@@ -45,6 +52,10 @@ fn assign_thresholds(names: [Text], thresholds: [Threshold]) -> List<Signal> {
       else fail Problem.no_threshold(name)
     Signal { name, threshold: chosen.voltage }
   })
+}
+
+fn check_count(expected: SampleCount?, found: Size) {
+  if expected is some(count) and count != found { fail Problem.wrong_count(count, found) }
 }
 
 // Each entry describes its chunk's file. Only saving a chunk makes such an entry.
@@ -70,9 +81,17 @@ fn claim_stored(index: Index, chunks: ProofOnly<List<Chunk>>, samples: ProofOnly
 // Saves each chunk as it fills, so that only one is in memory, and returns their index.
 pub fn save_chunks(capture: Capture, take input: io.Reader, settings: Settings) -> Index {
   claim if succeeds { claim_stored(index: result) called }
+  claim before claim_stored(_, _, samples) {
+    if settings.expected_samples is some(count) { samples.size == count }
+  }
+
   claim never uses encoding.encode except [Capture.save_chunk]
 
-  header = input.read_line() else fail Problem.no_samples
+  header = input.read_line() else {
+    check_count(settings.expected_samples, 0)
+    fail Problem.no_samples
+  }
+
   names = capture_csv.parse_header(header) catch e { fail Problem.bad_line(1, e) }
   signals = assign_thresholds(names, settings.thresholds)
 
@@ -103,6 +122,7 @@ pub fn save_chunks(capture: Capture, take input: io.Reader, settings: Settings) 
     }
   })
 
+  check_count(settings.expected_samples, rows.count)
   finished = cutter else fail Problem.no_samples
   spec chunks = finished.closed + [finished.open]
   entries.push(capture.save_chunk(finished.finish()))

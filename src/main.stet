@@ -35,6 +35,7 @@ data Ingest {
   thresholds: List<Text>,               // a threshold for all signals, or for one
   time_unit: Unit = :s,                 // the unit of the time column
   chunk_samples: SampleCount = 65_536,  // the samples in each chunk
+  samples: SampleCount?,                // refuse the CSV unless it has just this many samples
   replace: Bool,                        // overwrite a capture with other samples or signal names
 }
 
@@ -75,7 +76,11 @@ Ingest is cli.Cli {
 }
 
 fn run_ingest(folder: Path, name: Name, file: Path?, options: Ingest) {
-  claim before store.save_index(_, index) { ingest.save_chunks returned index }
+  claim before store.save_index(_, index) {
+    any ingest.save_chunks(_, _, asked) returned built {
+      built == index and asked.expected_samples == options.samples
+    }
+  }
 
   // Without --replace, each stored signal's name still leads to the same column of the same
   // samples.
@@ -93,6 +98,7 @@ fn run_ingest(folder: Path, name: Name, file: Path?, options: Ingest) {
     thresholds: options.thresholds.map(text => arguments.threshold(text)),
     time_unit: options.time_unit,
     chunk_samples: options.chunk_samples,
+    expected_samples: options.samples,
   }
 
   index = store.change(folder, name, capture => {

@@ -273,8 +273,15 @@ test "--samples counts neither the header nor blank lines, and comes after a bad
 
 test "--samples takes a whole number of at least 1" with scenarios {
   with_tool(() => {
-    result = run_command("{ingest_bus} --samples={each("0", "-6", "6.5", "six")}")
-    expect result.exit_code == 2 and result.stderr.starts_with("tracestore: --samples must be")
+    for count in ["0", "-6"] {
+      expect run_command("{ingest_bus} --samples={count}")
+        == refusal("--samples must be at least 1 (see --help)")
+    }
+
+    for count in ["6.5", "six"] {
+      expect run_command("{ingest_bus} --samples={count}")
+        == refusal("--samples has to be an integer (see --help)")
+    }
   })
 }
 

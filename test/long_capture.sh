@@ -41,6 +41,14 @@ grep -qF '2,000,000 samples in 2 chunks' out
 query > compacted
 diff whole compacted
 
+# An export that stops at the end of a row is a good CSV, so only its count gives it away.
+code=0
+"$PROGRAM" export long | head -n 1000001 |
+  timeout 100 "$PROGRAM" ingest long - --threshold 1 --replace --samples 2000000 2> err || code=$?
+[ "$code" = 2 ]
+grep -qF -- '--samples is 2000000, but the CSV has 1000000' err
+[ "$(ls traces/long/chunks | wc -l)" -eq 2 ]
+
 # A capture can be read while it's being replaced, so this pipe doesn't wait for itself.
 "$PROGRAM" export long | timeout 100 "$PROGRAM" ingest long - --threshold 1 > out
 query > reingested
