@@ -1,7 +1,9 @@
 # Notes
 
 ## Open questions
-None.
+- **Is a hash enough to say that an ingest has the same samples?** Rule 9 compares the names
+  exactly, and the samples by a 64-bit hash. An accident is very unlikely to match it, but a CSV
+  could be forged to. Comparing the samples themselves would mean reading the whole stored capture.
 
 ## Rules that must always hold
 1. A capture's chunks tile it: no moment is in two chunks, and none falls between two.
