@@ -1,9 +1,7 @@
 # Notes
 
 ## Open questions
-- **Is a hash enough to say that an ingest has the same samples?** Rule 9 compares the names
-  exactly, and the samples by a 64-bit hash. An accident is very unlikely to match it, but a CSV
-  could be forged to. Comparing the samples themselves would mean reading the whole stored capture.
+None.
 
 ## Rules that must always hold
 1. A capture's chunks tile it: no moment is in two chunks, and none falls between two.
@@ -19,13 +17,25 @@
 8. A query exits with 0 only if it judged at least one clock edge and found no violation.
 9. Without `--replace`, no ingest changes the samples that I get back under a signal's name.
    Ingesting a capture's own whole export over it never needs `--replace`, whatever its signals are
-   called.
+   called. The samples are compared by a 64-bit hash, which guards against accidents, and not
+   against a forged CSV.
 10. An ingest with `--samples N` stores exactly N samples, or changes no capture.
+11. Hysteresis only removes edges. It never adds or moves one, and a signal's edges still alternate.
+    Its edges and ignored crossings add up to its edges without hysteresis.
+12. A signal has exactly one edge each time that it settles at the other level, and no others. That
+    depends only on its stored samples, threshold and hysteresis, wherever the chunks were cut or
+    merged.
+13. A line that rests inside its band, for however long, doesn't make an ingest hold those samples
+    in memory.
 
 ## Other rules
 - A signal is high at its threshold and above. A sample that only touches the threshold from below
-  gives a rising and a falling edge at the same time.
-- A threshold has no hysteresis, so noise at the threshold counts as edges.
+  gives a rising and a falling crossing at the same time.
+- The band is worked out exactly from the stored threshold and hysteresis. A sample at its top
+  settles a signal high, but one at its bottom doesn't settle it low.
+- A hysteresis of -0, or a positive one that rounds to 0 as a 16-bit float, is 0. A negative one is
+  refused even if it would round to 0.
+- A capture that was stored before there was hysteresis has a hysteresis of 0.
 - A limit that's met exactly isn't violated. A negative limit is refused.
 - A data edge at the very time of a clock edge violates both setup and hold, unless that limit is 0.
 - A window that runs off the capture is judged on what was captured, and is counted in the summary.
