@@ -14,7 +14,8 @@ import waveform/volts { Voltage }
 import ./cutting { Chunk, Samples }
 
 // Each time is saved as its gap from the one before, or from the chunk's start. Edges alternate, so
-// only the first one's direction is saved.
+// only the first one's direction is saved. The chunk's edges are the first of these, as many as the
+// index counts, so its last edge can be withdrawn without writing the file again.
 data SavedEdges { starts_rising: Bool, gaps: List<Int> }
 SavedEdges is Bytes { is_saved = true }
 
@@ -84,10 +85,10 @@ spec fn describes(section: Section, contents: [u8], count: Int) -> Bool {
 }
 
 spec fn stands_for_edges(saved: SavedEdges, span: Span, found: [Edge]) -> Bool {
-  saved.gaps.size == found.size
+  saved.gaps.size >= found.size
     and (found.size == 0 or saved.starts_rising == found[0].is_rising)
-    and every at, gap in saved.gaps {
-      gap == found[at].time - (if at == 0 { span.start } else { found[at - 1].time })
+    and every at, edge in found {
+      saved.gaps[at] == edge.time - (if at == 0 { span.start } else { found[at - 1].time })
     }
 }
 
@@ -192,6 +193,14 @@ fn encode_samples(span: Span, samples: Samples) -> List<u8> {
   bytes.encode(SavedSamples { gaps, run_lengths, voltages: samples.voltages })
 }
 
+// Takes a signal's latest edge out of these chunks, which have been saved. Their files stay as they
+// are.
+pub fn withdraw_edge(edit entries: List<Entry>, signal: Size) {
+  at = entries.find_last_where(entry => entry.edges[signal].count > 0)
+    else panic("only an edge that was saved is withdrawn")
+  entries[at].edges[signal].count -= 1
+}
+
 // Returns where a signal's edges start in the file. The samples come after the last signal's.
 pub fn section_offset(entry: Entry, signal: Size) -> Int {
   require signal <= entry.edges.size
@@ -209,14 +218,16 @@ pub fn decode_edges(span: Span, section: Section, contents: [u8]) -> List<Edge>?
 
   if xxh.xxh64(contents) != section.checksum { return none }
   saved = try bytes.try_decode<SavedEdges>(contents)
-  if saved.gaps.size != section.count { return none }
+  if saved.gaps.size < section.count { return none }
 
   var found = List<Edge>(), time = span.start, is_rising = saved.starts_rising
-  for at, gap in saved.gaps {
+  for at, gap in saved.gaps[..section.count] {
     invariant found.size == at and edges.are_sound(found, span) and span.start <= time
     invariant if found.last() is some(last) { last.time == time and last.is_rising != is_rising }
     invariant every original: List<Edge> {
-      if edges.are_sound(original, span) and stands_for_edges(saved, span, original) {
+      if original.size == section.count
+          and edges.are_sound(original, span)
+          and stands_for_edges(saved, span, original) {
         found == original[..at]
           and (at > 0 or (time == span.start and is_rising == saved.starts_rising))
       }

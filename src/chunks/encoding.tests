@@ -19,6 +19,27 @@ test "a chunk reads back the same" (steps: made_up.Steps, size: made_up.ChunkSiz
   }
 }
 
+test "a withdrawn edge isn't read back, and its chunk keeps its file" {
+  // The second signal rises and falls in the first chunk, and rests in the second.
+  steps = [0, 4, 0, 0].map(volts => Step { gap: 4, volts: [4 - volts, volts] })
+  var chunks = cut_up(steps, 3)
+  files = chunks.map(encode)
+  var entries = files.map(file => file.entry)
+  withdraw_edge(edit entries, 1)
+
+  expect chunks[0].edges[1].pop() == Edge { time: 10, is_rising: false }
+  for at, file in files {
+    expect decode(entries[at], file.contents) == chunks[at]
+    expect file_name(entries[at]) == file_name(file.entry)
+  }
+}
+
+test "a section with fewer edges than the index counts isn't read" {
+  var encoded = encode(cut_up([Step { gap: 1, volts: [0, 0] }], 1)[0])
+  encoded.entry.edges[0].count = 1
+  expect decode(encoded.entry, encoded.contents) is none
+}
+
 test "a change to any byte is noticed" {
   steps = [Step { gap: 1, volts: [0, 4] }, Step { gap: 4, volts: [4, 0] }]
   encoded = encode(cut_up(steps, 2)[0])

@@ -7,7 +7,8 @@ import waveform/volts { Voltage }
 
 pub data Signal { name: Text, threshold: Voltage }
 
-// One section of a chunk's file, which holds `count` edges or samples in `size` bytes.
+// One section of a chunk's file, which holds `count` edges or samples in `size` bytes. After
+// its edges, it may also have one that was withdrawn.
 pub data Section { count: Size, size: Size, checksum: u64 }
 
 // What the index knows of a chunk. `edges` has a section for each signal.
