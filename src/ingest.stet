@@ -5,8 +5,9 @@ import chunks/cutting { Chunk, Cutter, Sample, SampleCount }
 import chunks/encoding
 import chunks/store { Capture }
 import index/tiling { Entry, Index, Signal }
+import waveform/settling { Band }
 import waveform/times { Time, Unit }
-import waveform/volts { Level, Voltage }
+import waveform/volts { Voltage }
 import ./capture_csv { RowReader }
 
 // A threshold for one signal, or with no name, for those that have none of their own.
@@ -64,18 +65,18 @@ spec fn describe(entries: [Entry], chunks: [Chunk]) -> Bool {
     and every at, entry in entries { encoding.is_entry_of(entry, chunks[at]) }
 }
 
-spec fn levels_of(signals: [Signal]) -> [Level] {
-  signals.map(signal => volts.level(signal.threshold))
+fn band_of(signal: Signal) -> Band {
+  Band { threshold: volts.level(signal.threshold), hysteresis: volts.level(signal.hysteresis) }
 }
 
 // This only states a claim, which its caller has to prove. The index runs from the first sample to
-// just after the last, and its chunks hold just the samples, and their edges at its thresholds.
+// just after the last, and its chunks hold just the samples, and their edges in its bands.
 fn claim_stored(index: Index, chunks: ProofOnly<List<Chunk>>, samples: ProofOnly<List<Sample>>) {
   proved require samples.size > 0
   proved require index.span().start == samples[0].time
   proved require index.span().end == samples[samples.size - 1].time + 1
   proved require describe(index.chunks, chunks)
-  proved require cutting.hold_just(chunks, samples, levels_of(index.signals))
+  proved require cutting.hold_just(chunks, samples, index.signals.map(band_of))
 }
 
 // Saves each chunk as it fills, so that only one is in memory, and returns their index.
@@ -102,7 +103,7 @@ pub fn save_chunks(capture: Capture, take input: io.Reader, settings: Settings) 
     invariant rows.voltages.size == signals.size
     invariant if cutter is some(started) {
       started.given == rows.samples
-        and started.thresholds == levels_of(signals)
+        and cutting.bands_of(started.followers) == signals.map(band_of)
         and describe(entries, started.closed)
         and tiling.tiles(entries, started.given[0].time, started.open.span.start, signals.size)
     } else {
@@ -114,19 +115,23 @@ pub fn save_chunks(capture: Capture, take input: io.Reader, settings: Settings) 
     time = rows.read(line) catch e { fail Problem.bad_line(line_number, e) }
     hasher.add(time, rows.voltages)
     if edit cutter is some(started) {
-      if started.add(time, rows.voltages) is some(full) { entries.push(capture.save_chunk(full)) }
+      progress = started.add(time, rows.voltages)
+      for signal in progress.withdrawn { encoding.withdraw_edge(edit entries, signal) }
+      if progress.full is some(full) { entries.push(capture.save_chunk(full)) }
     } else {
-      thresholds = signals.map(signal => signal.threshold)
-      prove thresholds.map(volts.level) == levels_of(signals)
-      cutter = Cutter(thresholds, settings.chunk_samples, time, rows.voltages)
+      cutter = Cutter(signals.map(band_of), settings.chunk_samples, time, rows.voltages)
     }
   })
 
   check_count(settings.expected_samples, rows.count)
-  finished = cutter else fail Problem.no_samples
+  finished = take cutter else fail Problem.no_samples
   spec chunks = finished.closed + [finished.open]
+  counted = List.filled_by(signals.size, at => {
+    Signal { ..signals[at], ignored_crossings: finished.followers[at].ignored }
+  })
+
   entries.push(capture.save_chunk(finished.finish()))
-  index = Index(signals, entries, hasher.digest())
+  index = Index(counted, entries, hasher.digest())
   claim_stored(index, proof_only(chunks), rows.samples)
   index
 }

@@ -4,8 +4,9 @@ pub module
 part cutting_lemmas
 
 import waveform/edges { Edge, Point }
+import waveform/settling { Band, Follower }
 import waveform/times { Span, Time }
-import waveform/volts { Level, Voltage }
+import waveform/volts { Voltage }
 
 pub type SampleCount = Int where it >= 1
 
@@ -42,88 +43,77 @@ pub spec fn edges_in(chunks: [Chunk], signal: Int) -> [Edge] {
 
 pub data Sample { time: Time, voltages: List<Voltage> }
 
-// A signal's edges in a whole capture: those between each sample and the next.
-pub spec fn edges_of(samples: [Sample], signal: Int, threshold: Level) -> [Edge] {
-  if samples.size < 2 { return [] }
-  edges_of(samples[..samples.size - 1], signal, threshold) + crossing(
-    point(samples[samples.size - 2], signal),
-    point(samples[samples.size - 1], signal),
-    threshold,
-  )
-}
-
-pub spec fn crossing(before: Point, after: Point, threshold: Level) -> [Edge] {
-  if before.time >= after.time { return [] }
-  edge = edges.between(before, after, threshold) else return []
-  [edge]
+pub spec fn points_of(samples: [Sample], signal: Int) -> [Point] {
+  samples.map(sample => point(sample, signal))
 }
 
 pub spec fn point(sample: Sample, signal: Int) -> Point {
   Point { time: sample.time, level: volts.level(sample.voltages.get(signal) else 0) }
 }
 
-// A signal's edges alternate through the whole capture, so compacting can merge any neighbors.
-pub proof fn edges_alternate(samples: [Sample], signal: Int, threshold: Level) {
-  require every at in 1..samples.size { samples[at - 1].time < samples[at].time }
-  claim edges.alternates(edges_of(samples, signal, threshold))
-  claim if edges_of(samples, signal, threshold).last() is some(edge) {
-    samples.size > 0
-      and edge.is_rising == (point(samples[samples.size - 1], signal).level >= threshold)
-  }
-
-  if samples.size >= 2 {
-    edges_alternate(samples[..samples.size - 1], signal, threshold)
-  }
-}
-
 // The chunks have each of these samples and each of their edges once, in order, and nothing else.
-pub spec fn hold_just(chunks: [Chunk], samples: [Sample], thresholds: [Level]) -> Bool {
+pub spec fn hold_just(chunks: [Chunk], samples: [Sample], bands: [Band]) -> Bool {
   times_in(chunks) == samples.map(sample => sample.time)
     and voltages_in(chunks) == samples.flat_map(sample => sample.voltages)
-    and every signal, threshold in thresholds {
-      edges_in(chunks, signal) == edges_of(samples, signal, threshold)
+    and every signal, band in bands {
+      edges_in(chunks, signal) == settling.edges_of(points_of(samples, signal), band)
     }
+}
+
+// The chunks without the latest edge of each of these signals.
+pub spec fn without_edges(chunks: [Chunk], signals: [Size]) -> [Chunk] {
+  signal = signals.last() else return chunks
+  without_edge(without_edges(chunks, signals[..signals.size - 1]), signal)
+}
+
+pub spec fn without_edge(chunks: [Chunk], signal: Int) -> [Chunk] {
+  last = chunks.last() else return []
+  earlier = chunks[..chunks.size - 1]
+  found = last.edges.get(signal) else []
+  if found.size == 0 { return without_edge(earlier, signal) + [last] }
+
+  var shortened = last
+  _ = shortened.edges[signal].pop()
+  earlier + [shortened]
 }
 
 // A sample needs a picosecond after it, for its chunk to end at.
 pub type SampleTime = Int where -times.max_time <= it < times.max_time
 
+// At each sample, the chunks are those of a capture that ends there.
 pub type Cutter {
-  pub readonly thresholds: List<Level>,
+  pub readonly followers: List<Follower>,  // one for each signal
   max_samples: SampleCount,
-  levels: List<Level>,  // of the latest sample
   pub readonly open: Chunk,
   pub readonly given: ProofOnly<List<Sample>>,  // every sample so far
-  pub readonly closed: ProofOnly<List<Chunk>>,  // every chunk that `add` has returned
+  // Every chunk that `add` has returned, without the edges that it has withdrawn since.
+  pub readonly closed: ProofOnly<List<Chunk>>,
 }
-  claim hold_just(@closed + [@open], @given, @thresholds)
-  claim @given.last() is some(latest)
-    and latest.time == @open.span.end - 1
-    and every signal, level in @levels { point(latest, signal).level == level }
+  claim hold_just(@closed + [@open], @given, bands_of(@followers))
+  claim @given.last()?.time == @open.span.end - 1
   claim is_sound(@open) and @open.samples.times.last() == @open.span.end - 1
-  claim @thresholds.size == @open.edges.size and @levels.size == @open.edges.size
-  // A signal's latest edge leads to the side that it's on now.
-  claim every signal, found in @open.edges {
-    if found.last() is some(edge) { edge.is_rising == (@levels[signal] >= @thresholds[signal]) }
-  }
+  claim @followers.size == @open.edges.size
+  claim every signal, follower in @followers { follower.points == points_of(@given, signal) }
+
+pub spec fn bands_of(followers: [Follower]) -> [Band] { followers.map(follower => follower.band) }
 
 // Starts at a capture's first sample.
 pub fn Cutter.new(
-  thresholds: [Voltage],
+  bands: [Band],
   max_samples: SampleCount,
   time: SampleTime,
   voltages: [Voltage],
 ) -> Cutter {
-  require voltages.size == thresholds.size, thresholds.size > 0
+  require voltages.size == bands.size, bands.size > 0
   claim result.open.span.start == time and result.open.span.end == time + 1
-  claim result.open.edges.size == thresholds.size
-    and result.thresholds == thresholds.map(volts.level)
+  claim result.open.edges.size == bands.size and bands_of(result.followers) == bands
   claim result.given == [Sample { time, voltages }] and result.closed.size == 0
 
   Cutter {
-    thresholds: thresholds.map(volts.level),
+    followers: List.filled_by(bands.size, signal => {
+      Follower(bands[signal], Point { time, level: volts.level(voltages[signal]) })
+    }),
     max_samples,
-    levels: voltages.map(volts.level),
     open: chunk_of_one(time, voltages, List.filled(voltages.size, List<Edge>())),
     given: proof_only([Sample { time, voltages }]),
     closed: proof_only([]),
@@ -138,81 +128,72 @@ fn chunk_of_one(time: SampleTime, voltages: [Voltage], take edges: List<List<Edg
   }
 }
 
-// Adds the next sample. If the open chunk was full, it's returned, and this sample opens another.
-pub fn Cutter.add(edit self, time: SampleTime, voltages: [Voltage]) -> Chunk? {
-  proved require time >= @open.span.end, voltages.size == @thresholds.size
+// What one more sample does to the chunks before the open one.
+pub data Progress {
+  // the signals whose latest edge, in an earlier chunk, wasn't one after all
+  withdrawn: List<Size>,
+  full: Chunk?,  // the chunk that was open, if this sample had to open another
+}
+
+// Adds the next sample.
+pub fn Cutter.add(edit self, time: SampleTime, voltages: [Voltage]) -> Progress {
+  proved require time >= @open.span.end, voltages.size == @followers.size
   claim @open.span.end == time + 1 and @open.edges.size == old @open.edges.size
-  claim @given == old @given + [Sample { time, voltages }] and @thresholds == old @thresholds
-  claim if result is none {
-    @open.span.start == old @open.span.start and @closed == old @closed
+  claim @given == old @given + [Sample { time, voltages }]
+  claim bands_of(@followers) == bands_of(old @followers)
+  claim if result.full is none {
+    @open.span.start == old @open.span.start
+      and @closed == without_edges(old @closed, result.withdrawn)
   }
 
   // The full chunk and the new one cover the time so far, with no gap and no overlap.
-  claim if result is some(full) {
+  claim if result.full is some(full) {
     full.span.start == old @open.span.start
       and full.span.start < full.span.end
       and full.span.end == @open.span.start
       and full.edges.size == @open.edges.size
   }
 
-  claim if result is some(full) { is_sound(full) and @closed == old @closed + [full] }
-
-  spec was = @open
-  add_edges(edit @open.edges, edit @levels, @thresholds, @open.span.end - 1, time, voltages)
-  @open.span.end = time + 1
-  spec sample = Sample { time, voltages }
-  prove every signal, found in @open.edges {
-    edges.are_sound(found, @open.span)
-      and (if found.last() is some(edge) {
-        edge.is_rising == (@levels[signal] >= @thresholds[signal])
-      })
+  claim if result.full is some(full) {
+    is_sound(full) and @closed == without_edges(old @closed, result.withdrawn) + [full]
   }
+
+  withdrawn = update_edges(edit @open.edges, edit @followers, time, voltages)
+  @open.span.end = time + 1
+  @given = proof_only(@given + [Sample { time, voltages }])
+  @closed = proof_only(without_edges(@closed, withdrawn))
 
   if @open.samples.times.size >= @max_samples {
     full = cut(edit @open, time, voltages)
-    proof one_more_sample(@closed, was, [full, @open], @given, sample, @thresholds)
-    @given = proof_only(@given + [sample])
     @closed = proof_only(@closed + [full])
-    return full
+    return Progress { withdrawn, full }
   }
 
   @open.samples.times.push(time)
   @open.samples.voltages.extend(voltages)
-  proof one_more_sample(@closed, was, [@open], @given, sample, @thresholds)
-  @given = proof_only(@given + [sample])
-  none
+  Progress { withdrawn, full: none }
 }
 
-// Adds each signal's edge since the previous sample, if it has one, and moves `levels` on.
-fn add_edges(
+// Moves each follower on to this sample, and makes its change to the open chunk's edges. Returns
+// the signals whose edge to withdraw is in an earlier chunk.
+fn update_edges(
   edit found: List<List<Edge>>,
-  edit levels: List<Level>,
-  thresholds: [Level],
-  previous_time: Time,
+  edit followers: List<Follower>,
   time: Time,
   voltages: [Voltage],
-) {
-  require previous_time < time
-  proved require found.size == voltages.size,
-    levels.size == voltages.size,
-    thresholds.size == voltages.size
-  claim found.size == voltages.size and levels.size == voltages.size
-  claim every signal, voltage in voltages {
-    levels[signal] == volts.level(voltage)
-      and found[signal]
-        == (old found)[signal] + crossing(
-          Point { time: previous_time, level: (old levels)[signal] },
-          Point { time, level: levels[signal] },
-          thresholds[signal],
-        )
+) -> List<Size> {
+  proved require found.size == voltages.size, followers.size == voltages.size
+
+  var withdrawn = List<Size>()
+  for signal, voltage in voltages {
+    match followers[signal].add(Point { time, level: volts.level(voltage) }) {
+      :nothing => {}
+      :add(edge) => found[signal].push(edge)
+      :withdraw_last => if found[signal].pop() is none { withdrawn.push(signal) }
+    }
   }
 
-  for signal, voltage in voltages {
-    before = Point { time: previous_time, level: levels[signal] }
-    after = Point { time, level: volts.level(voltage) }
-    if edges.between(before, after, thresholds[signal]) is some(edge) { found[signal].push(edge) }
-    levels[signal] = after.level
-  }
+  withdrawn
 }
 
 // Ends the open chunk just before this sample, and returns it. An edge at the very time of the

@@ -7,12 +7,25 @@ test "an edge between two chunks' samples goes in the chunk that contains its ti
   expect chunks[1].edges == [[], [Edge { time: 5, is_rising: true }]]
 }
 
+test "a crossing stays in its own chunk, or is withdrawn from it, chunks later" {
+  // Both signals cross at 4 ps and rest in the band. Then the first settles, and the second
+  // returns.
+  rows: List<[made_up.Volts; 2]> = [[0, 0], [2, 2], [2, 2], [2, 2], [4, 0]]
+  steps = rows.map(volts => Step { gap: 2, volts })
+  chunks = cut_up(steps, 1, hysteresis: 2)
+  expect chunks.map(chunk => chunk.edges[0])
+    == [[], [Edge { time: 4, is_rising: true }], [], [], []]
+  expect chunks.all(chunk => chunk.edges[1].is_empty())
+}
+
 test "where chunks are cut changes no sample and no edge" (
   steps: made_up.Steps,
   size: made_up.ChunkSize,
+  width: made_up.Volts,
 ) {
-  chunks = cut_up(steps, size)
-  [whole] = cut_up(steps, steps.size) else panic("they all fit in one chunk")
+  hysteresis = each(0, width)
+  chunks = cut_up(steps, size, hysteresis)
+  [whole] = cut_up(steps, steps.size, hysteresis) else panic("they all fit in one chunk")
 
   expect chunks.size == steps.size.ceil_div(size)
   expect chunks[0].span.start == whole.span.start and chunks.last()?.span.end == whole.span.end

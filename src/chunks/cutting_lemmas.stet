@@ -1,33 +1,6 @@
 // The lemmas behind the cutter's claims.
 part of cutting
 
-// `grown` is the open chunk with one more sample, which may have been cut in two.
-proof fn one_more_sample(
-  closed: [Chunk],
-  open: Chunk,
-  grown: [Chunk],
-  given: [Sample],
-  sample: Sample,
-  thresholds: [Level],
-) {
-  require given.size > 0,
-    hold_just(closed + [open], given, thresholds),
-    open.edges.size == thresholds.size
-  require times_in(grown) == open.samples.times + [sample.time]
-  require voltages_in(grown) == open.samples.voltages + sample.voltages
-  require every signal, threshold in thresholds {
-    edges_in(grown, signal)
-      == open.edges[signal]
-        + crossing(point(given[given.size - 1], signal), point(sample, signal), threshold)
-  }
-
-  claim hold_just(closed + grown, given + [sample], thresholds)
-
-  prove every signal, threshold in thresholds {
-    edges_in(closed + grown, signal) == edges_of(given + [sample], signal, threshold)
-  }
-}
-
 spec fn splits_at(found: [Edge], span: Span, time: Time) -> Bool {
   earlier = found.filter(edge => edge.time < time)
   later = found.filter(edge => edge.time >= time)

@@ -1,4 +1,5 @@
 // Small captures for tests, of two signals whose threshold is 2 V.
+import waveform/settling { Band }
 import waveform/volts { Voltage }
 import ./cutting { Chunk, Cutter }
 
@@ -14,12 +15,19 @@ fn voltages(values: [Volts]) -> List<Voltage> {
   values.map(value => volts.parse("{value}") else panic("it's in range"))
 }
 
-pub fn cut_up(steps: [Step], max_samples: Int) -> List<Chunk> {
+pub fn cut_up(steps: [Step], max_samples: Int, hysteresis: Volts = 0) -> List<Chunk> {
+  band = Band { threshold: 2 << 24, hysteresis: hysteresis << 24 }
   var time: Int = steps[0].gap, chunks = List<Chunk>()
-  var cutter = Cutter(voltages([2, 2]), max_samples, time, voltages(steps[0].volts))
+  var cutter = Cutter([band, band], max_samples, time, voltages(steps[0].volts))
   for step in steps[1..] {
     time += step.gap
-    if cutter.add(time, voltages(step.volts)) is some(full) { chunks.push(full) }
+    progress = cutter.add(time, voltages(step.volts))
+    for signal in progress.withdrawn {
+      edit chunk = chunks.last_where(chunk => chunk.edges[signal].size > 0) else panic("no edge")
+      _ = chunk.edges[signal].pop()
+    }
+
+    if progress.full is some(full) { chunks.push(full) }
   }
 
   chunks + [cutter.finish()]

@@ -3,9 +3,14 @@ pub module
 
 import bytes { Bytes }
 import waveform/times { Span }
-import waveform/volts { Voltage }
+import waveform/volts { Magnitude, Voltage }
 
-pub data Signal { name: Text, threshold: Voltage }
+pub data Signal {
+  name: Text,
+  threshold: Voltage,
+  hysteresis: Magnitude = 0,
+  ignored_crossings: Size = 0,  // in the whole capture
+}
 
 // One section of a chunk's file, which holds `count` edges or samples in `size` bytes. After
 // its edges, it may also have one that was withdrawn.

@@ -49,6 +49,25 @@ spec fn settled_edges(points: [Point], band: Band, is_end: Bool) -> [Edge] {
 // A signal's edges, in a capture that has just these samples.
 pub spec fn edges_of(points: [Point], band: Band) -> [Edge] { settled_edges(points, band, true) }
 
+spec fn go_forward(points: [Point]) -> Bool {
+  every at in 1..points.size { points[at - 1].time < points[at].time }
+}
+
+// A signal's edges alternate through the whole capture, so compacting can merge any neighbors.
+pub proof fn edges_alternate(points: [Point], band: Band) {
+  require go_forward(points)
+  claim edges.alternates(edges_of(points, band))
+  claim if edges_of(points, band).last() is some(edge) {
+    points.last() is some(last) and edge.is_rising == (last.level >= band.threshold)
+  }
+}
+
+// Without hysteresis, every crossing is an edge.
+pub proof fn none_is_ignored(points: [Point], threshold: Level) {
+  require go_forward(points)
+  claim edges_of(points, Band { threshold, hysteresis: 0 }) == crossings_of(points, threshold)
+}
+
 // What one more sample does to a signal's edges.
 pub type Change = nothing | add(Edge) | withdraw_last
 

@@ -6,6 +6,9 @@ import half { F16 }
 // A finite F16, held as its bits, which is also how it's saved.
 pub type Voltage = u16 where (it & 0x7c00) != 0x7c00
 
+// A voltage that has no minus sign.
+pub type Magnitude = Voltage where it < 0x8000
+
 // A voltage as a count of 2^-24 V. Every F16 is a whole number of these, so sums are exact.
 pub type Level = Int where -(1 << 40) <= it <= 1 << 40
 
