@@ -2,8 +2,8 @@
 import error
 import timing/margins { Limits }
 import waveform/times { Length, Span, Time }
-import waveform/volts
-import ./ingest { Threshold }
+import waveform/volts { Magnitude, Voltage }
+import ./ingest { Choice }
 
 // A time with its unit, such as 2.5ns.
 pub data TimeText { time: Time }
@@ -31,13 +31,24 @@ pub fn limits(setup: TimeText, hold: TimeText) -> Limits {
   }
 }
 
-pub fn threshold(text: Str) -> Threshold {
-  (signal, number): (Text?, Str) = match text.cut_last('=') {
+// Splits [SIGNAL=]VOLTS.
+fn signal_and_number(text: Str) -> (Text?, Str) {
+  match text.cut_last('=') {
     (name, some(rest)) => (name, rest)
     (_, none) => (none, text)
   }
+}
 
-  voltage =
+pub fn threshold(text: Str) -> Choice<Voltage> {
+  (signal, number) = signal_and_number(text)
+  value =
     volts.parse(number) else fail error.other("--threshold takes volts, as in 1.65 or clk=1.65")
-  Threshold { signal, voltage }
+  Choice { signal, value }
+}
+
+pub fn hysteresis(text: Str) -> Choice<Magnitude> {
+  (signal, number) = signal_and_number(text)
+  value = volts.parse_magnitude(number)
+    else fail error.other("--hysteresis takes volts that aren't negative, as in 0.2 or clk=0.2")
+  Choice { signal, value }
 }

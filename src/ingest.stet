@@ -7,14 +7,15 @@ import chunks/store { Capture }
 import index/tiling { Entry, Index, Signal }
 import waveform/settling { Band }
 import waveform/times { Time, Unit }
-import waveform/volts { Voltage }
+import waveform/volts { Magnitude, Voltage }
 import ./capture_csv { RowReader }
 
-// A threshold for one signal, or with no name, for those that have none of their own.
-pub data Threshold { signal: Text?, voltage: Voltage }
+// A value for one signal, or with no name, for those that have none of their own.
+pub data Choice<T> { signal: Text?, value: T }
 
 pub data Settings {
-  thresholds: List<Threshold>,
+  thresholds: List<Choice<Voltage>>,
+  hystereses: List<Choice<Magnitude>>,
   time_unit: Unit,
   chunk_samples: SampleCount,
   expected_samples: SampleCount?,
@@ -25,7 +26,7 @@ pub type Problem =
   | no_samples
   | wrong_count(expected: SampleCount, found: Size)
   | no_threshold(signal: Text)
-  | unknown_signal(Text)
+  | unknown_signal(option: LogLine, signal: Text)
 
 Problem is Shown {
   fn text(self) -> LogLine {
@@ -34,25 +35,36 @@ Problem is Shown {
       :no_samples => "the capture has no samples"
       :wrong_count(expected, found) => "--samples is {expected}, but the CSV has {found}"
       :no_threshold(signal) => "the signal {signal} needs a --threshold"
-      :unknown_signal(signal) => "--threshold names {signal}, which isn't in the header"
+      :unknown_signal(option, signal) => "{option} names {signal}, which isn't in the header"
     }
   }
 }
 
-// If a threshold is given twice, the later one counts.
-fn assign_thresholds(names: [Text], thresholds: [Threshold]) -> List<Signal> {
+fn signals_for(names: [Text], settings: Settings) -> List<Signal> {
   claim if succeeds { result.map(signal => signal.name) == names }
 
-  for threshold in thresholds {
-    if threshold.signal is some(name) and not names.has(name) { fail Problem.unknown_signal(name) }
-  }
-
-  names.map(name => {
-    chosen = thresholds.last_where(threshold => threshold.signal == name)
-      else thresholds.last_where(threshold => threshold.signal is none)
-      else fail Problem.no_threshold(name)
-    Signal { name, threshold: chosen.voltage }
+  check_names("--threshold", settings.thresholds, names)
+  check_names("--hysteresis", settings.hystereses, names)
+  names.map(name => Signal {
+    name,
+    threshold: chosen_for(name, settings.thresholds) else fail Problem.no_threshold(name),
+    hysteresis: chosen_for(name, settings.hystereses) else 0,
   })
+}
+
+fn check_names<T>(option: LogLine, choices: [Choice<T>], names: [Text]) {
+  for choice in choices {
+    if choice.signal is some(name) and not names.has(name) {
+      fail Problem.unknown_signal(option, name)
+    }
+  }
+}
+
+// If a value is given twice, the later one counts.
+fn chosen_for<T: Copy>(name: Str, choices: [Choice<T>]) -> T? {
+  chosen = choices.last_where(choice => choice.signal == name)
+    else choices.last_where(choice => choice.signal is none)
+  chosen?.value
 }
 
 fn check_count(expected: SampleCount?, found: Size) {
@@ -94,7 +106,7 @@ pub fn save_chunks(capture: Capture, take input: io.Reader, settings: Settings) 
   }
 
   names = capture_csv.parse_header(header) catch e { fail Problem.bad_line(1, e) }
-  signals = assign_thresholds(names, settings.thresholds)
+  signals = signals_for(names, settings)
 
   var rows = RowReader(signals.size, settings.time_unit), line_number = 1
   var cutter: Cutter? = none, entries = List<Entry>()

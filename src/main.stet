@@ -32,11 +32,12 @@ type Command =
   | export(capture: Name, Export)    // print the stored samples as CSV
 
 data Ingest {
-  thresholds: List<Text>,               // a threshold for all signals, or for one
-  time_unit: Unit = :s,                 // the unit of the time column
+  thresholds: List<Text>,  // a threshold for all signals, or for one
+  hystereses: List<Text>,  // the width of a band around it, for all or for one (default: 0)
+  time_unit: Unit = :s,  // the unit of the time column
   chunk_samples: SampleCount = 65_536,  // the samples in each chunk
-  samples: SampleCount?,                // refuse the CSV unless it has just this many samples
-  replace: Bool,                        // overwrite a capture with other samples or signal names
+  samples: SampleCount?,  // refuse the CSV unless it has just this many samples
+  replace: Bool,  // overwrite a capture with other samples or signal names
 }
 
 data Query {
@@ -72,7 +73,8 @@ Export is cli.Cli { from as "--from TIME", to as "--to TIME" }
 Options is cli.Cli { store as "--store DIR", command as "COMMAND" }
 
 Ingest is cli.Cli {
-  thresholds as "--threshold [SIGNAL=]VOLTS", time_unit as "--time-unit"
+  thresholds as "--threshold [SIGNAL=]VOLTS", hystereses as "--hysteresis [SIGNAL=]VOLTS"
+  time_unit as "--time-unit"
 }
 
 fn run_ingest(folder: Path, name: Name, file: Path?, options: Ingest) {
@@ -96,6 +98,7 @@ fn run_ingest(folder: Path, name: Name, file: Path?, options: Ingest) {
 
   settings = ingest.Settings {
     thresholds: options.thresholds.map(text => arguments.threshold(text)),
+    hystereses: options.hystereses.map(text => arguments.hysteresis(text)),
     time_unit: options.time_unit,
     chunk_samples: options.chunk_samples,
     expected_samples: options.samples,
@@ -115,7 +118,7 @@ fn stored_index(capture: Capture) -> Index? {
   capture.index() catch store.Problem.no_capture(_) { none }
 }
 
-// The thresholds and the cuts between chunks may differ.
+// The thresholds, the hysteresis and the cuts between chunks may differ.
 fn check_same_capture(name: Name, stored: Index, built: Index) {
   if built.samples_hash != stored.samples_hash {
     fail error.other("the capture {name} has other samples. To overwrite it, add --replace")

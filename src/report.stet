@@ -17,7 +17,13 @@ pub fn capture(name: Str, index: Index) -> Text {
   var text = "{name}: {samples} in {chunks}, {span_text(index.span())}\n"
   for at, signal in index.signals {
     edges = index.chunks.sum(chunk => chunk.edges[at].count).with_noun("edge", "edges")
-    text.add("  {signal.name}: {edges} at {volts.format(signal.threshold)} V\n")
+    text.add("  {signal.name}: {edges} at {volts.format(signal.threshold)} V")
+    if signal.hysteresis != 0 {
+      ignored = signal.ignored_crossings.with_noun("crossing", "crossings")
+      text.add(", hysteresis {volts.format(signal.hysteresis)} V, {ignored} ignored")
+    }
+
+    text.add("\n")
   }
 
   text

@@ -15,6 +15,12 @@ pub type Level = Int where -(1 << 40) <= it <= 1 << 40
 // Rounds a number of volts to the nearest F16. Returns none unless that's finite.
 pub fn parse(text: [u8]) -> Voltage? { Voltage.of(F16.from_f64(try text.to_float()).bits()) }
 
+// Returns none for a negative number too, even one that would round to 0. It reads -0 as 0.
+pub fn parse_magnitude(text: [u8]) -> Magnitude? {
+  number = try text.to_float()
+  if number < 0.0 { none } else { Magnitude.of(F16.from_f64(number.abs()).bits()) }
+}
+
 const negative_zero: Voltage = 0x8000
 
 // `parse` gives the same bits back. An F16 by itself would print a negative zero as 0.

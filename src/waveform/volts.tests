@@ -9,6 +9,12 @@ test "only a finite number is a voltage" {
   expect parse(each("", "high", "nan", "inf", "65520", "-1e9", "3.3V")) is none
 }
 
+test "a magnitude is a voltage that isn't negative" {
+  expect parse_magnitude("3.3") == parse("3.3") and parse_magnitude("65504") == parse("65504")
+  expect parse_magnitude(each("0", "-0", "1e-9")) == 0
+  expect parse_magnitude(each("-0.5", "-1e-9", "", "wide", "nan", "inf", "65520")) is none
+}
+
 test "every voltage reads back the same" {
   for bits in u16(0)..=0xffff {
     voltage = Voltage.of(bits) else continue
