@@ -580,7 +580,7 @@ fn expect_stored(result: CommandResult, capture: model.Capture) {
 }
 
 fn ingest_model(capture: model.Capture, size: ChunkSize) {
-  command = "ingest a - {model.threshold_arguments(capture)} --chunk-samples {size}"
+  command = "ingest a - {model.ingest_arguments(capture)} --chunk-samples {size}"
   expect_stored(run_command(command, input: model.csv(capture)), capture)
 }
 
@@ -696,6 +696,18 @@ test "whatever fails, a new capture is stored whole or not at all" with scenario
 test "whatever fails, a changed capture is the old one or the new one" with scenarios {
   change = each(Use.replace, Use.reingest, Use.compact)
   with_bus(() => check_all_or_nothing(change.arguments, reads: whole_state()))
+}
+
+// The clock stays inside this band, so edges are withdrawn from chunks that have been saved.
+const widen_bus = "{ingest_bus} --hysteresis clk=4"
+
+test "whatever fails, a capture has its old hysteresis and edges, or its new ones" with scenarios {
+  with_bus(() => check_all_or_nothing(widen_bus, reads: whole_state() + ["list"]))
+}
+
+test "a change of hysteresis and another command act as if one ran after the other" with scenarios {
+  other = each(Use.reingest, Use.compact, Use.query)
+  with_bus(() => check_concurrent(widen_bus, other.arguments, reads: whole_state() + ["list"]))
 }
 
 fn path_of_chunk(time: Str) -> Text {

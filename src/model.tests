@@ -10,11 +10,12 @@ type Pick = Int where 0 <= it <= 3
 pub type Offset = Int where 0 <= it <= 60
 pub type ChunkSize = Int where 1 <= it <= 5
 
-// A capture has a signal for each threshold, and any further volts in its steps are left out.
+// A capture has a signal for each threshold, and any further volts in its steps are left out. Half
+// of its hysteresis may be a whole number of volts, so samples often sit on the ends of the band.
 data Step { gap: Gap, volts: [Volts; 4] }
 type Steps = List<Step> where 1 <= it.size <= 24
 type Thresholds = List<Threshold> where 2 <= it.size <= 4
-pub data Capture { thresholds: Thresholds, steps: Steps }
+pub data Capture { thresholds: Thresholds, steps: Steps, hystereses: [Volts; 4]? }
 
 pub type Direction = rising | falling | both
 pub data Question { clock: Pick, data: Pick, setup: Limit, hold: Limit, direction: Direction }
@@ -43,10 +44,13 @@ pub fn csv(capture: Capture) -> Text {
 }
 
 // The first signal's threshold is the default. The others are named where they differ from it.
-pub fn threshold_arguments(capture: Capture) -> Text {
+pub fn ingest_arguments(capture: Capture) -> Text {
   var text = "--threshold {capture.thresholds[0]}"
   for signal, volts in capture.thresholds {
     if volts != capture.thresholds[0] { text = "--threshold {names[signal]}={volts} {text}" }
+    if capture.hystereses is some(widths) {
+      text.add(" --hysteresis {names[signal]}={widths[signal]}")
+    }
   }
 
   text
@@ -65,31 +69,63 @@ pub fn arguments(capture: Capture, question: Question, from: Offset, to: Offset)
     + " --edge {question.direction.name} --from {origin + from}ps --to {origin + to}ps"
 }
 
-fn crossings(capture: Capture, signal: Int, direction: Direction) -> List<Int> {
+// `sample` is the position of the sample after it.
+data Crossing { sample: Int, time: Int, direction: Direction }
+
+fn crossings(capture: Capture, signal: Int) -> List<Crossing> {
   times = sample_times(capture.steps)
   threshold = capture.thresholds[signal]
-  var found = List<Int>()
+  var found = List<Crossing>()
   for at in 1..times.size {
     (before, after) = (capture.steps[at - 1].volts[signal], capture.steps[at].volts[signal])
-    rises = before < threshold <= after and direction != :falling
-    falls = after < threshold <= before and direction != :rising
+    rises = before < threshold <= after
+    falls = after < threshold <= before
     if rises or falls {
       delay = F64((times[at] - times[at - 1]) * (threshold - before)) / F64(after - before)
-      found.push(times[at - 1] + (delay.round().to_int() else panic("it's small")))
+      time = times[at - 1] + (delay.round().to_int() else panic("it's small"))
+      found.push(Crossing { sample: at, time, direction: if rises { :rising } else { :falling } })
     }
   }
 
   found
 }
 
+fn hysteresis(capture: Capture, signal: Int) -> Int {
+  if capture.hystereses is some(widths) { widths[signal] } else { 0 }
+}
+
+// Each time that the signal settles at the other level, its last crossing is an edge.
+fn edge_times(capture: Capture, signal: Int, direction: Direction) -> List<Int> {
+  all_crossings = crossings(capture, signal)
+  threshold = F64(capture.thresholds[signal])
+  var is_high = F64(capture.steps[0].volts[signal]) >= threshold, found = List<Int>()
+  for at in 1..capture.steps.size {
+    volts = F64(capture.steps[at].volts[signal])
+    half = if at == capture.steps.size - 1 { 0.0 } else { F64(hysteresis(capture, signal)) / 2.0 }
+    if (is_high and volts < threshold - half) or (not is_high and volts >= threshold + half) {
+      is_high = not is_high
+      edge = all_crossings.last_where(crossing => crossing.sample <= at) else panic("it crossed")
+      if direction == :both or direction == edge.direction { found.push(edge.time) }
+    }
+  }
+
+  found
+}
+
+fn counted(count: Int, noun: Str) -> Text { "{count} {noun}{if count == 1 { "" } else { "s" }}" }
+
 // Returns the lines that describe the signals, after an ingest or a compaction.
 pub fn signal_listing(capture: Capture) -> Text {
   var text = ""
   for signal, volts in capture.thresholds {
-    count = crossings(capture, signal, :both).size
-    text.add(
-      "  {names[signal]}: {count} {if count == 1 { "edge" } else { "edges" }} at {volts} V\n"
-    )
+    count = edge_times(capture, signal, :both).size
+    text.add("  {names[signal]}: {counted(count, "edge")} at {volts} V")
+    if hysteresis(capture, signal) != 0 {
+      ignored = counted(crossings(capture, signal).size - count, "crossing")
+      text.add(", hysteresis {hysteresis(capture, signal)} V, {ignored} ignored")
+    }
+
+    text.add("\n")
   }
 
   text
@@ -107,8 +143,8 @@ fn tally(margins: [(Int, Int)]) -> Text {
 pub fn answer(capture: Capture, question: Question, from: Offset, to: Offset) -> Text {
   times = sample_times(capture.steps)
   (clock_signal, data_signal) = signals(capture, question)
-  changes = crossings(capture, data_signal, :both)
-  clock = crossings(capture, clock_signal, question.direction)
+  changes = edge_times(capture, data_signal, :both)
+  clock = edge_times(capture, clock_signal, question.direction)
     .filter(time => origin + from <= time < origin + to)
 
   var text = "", setups = List<(Int, Int)>(), holds = List<(Int, Int)>()
