@@ -71,14 +71,15 @@ fn check_count(expected: SampleCount?, found: Size) {
   if expected is some(count) and count != found { fail Problem.wrong_count(count, found) }
 }
 
-// Each entry describes its chunk's file. Only saving a chunk makes such an entry.
-spec fn describe(entries: [Entry], chunks: [Chunk]) -> Bool {
-  entries.size == chunks.size
-    and every at, entry in entries { encoding.is_entry_of(entry, chunks[at]) }
-}
-
 fn band_of(signal: Signal) -> Band {
   Band { threshold: volts.level(signal.threshold), hysteresis: volts.level(signal.hysteresis) }
+}
+
+spec fn bands_of(signals: [Signal]) -> [Band] {
+  signals.map(signal => Band {
+    threshold: volts.level(signal.threshold),
+    hysteresis: volts.level(signal.hysteresis),
+  })
 }
 
 // This only states a claim, which its caller has to prove. The index runs from the first sample to
@@ -87,8 +88,14 @@ fn claim_stored(index: Index, chunks: ProofOnly<List<Chunk>>, samples: ProofOnly
   proved require samples.size > 0
   proved require index.span().start == samples[0].time
   proved require index.span().end == samples[samples.size - 1].time + 1
-  proved require describe(index.chunks, chunks)
-  proved require cutting.hold_just(chunks, samples, index.signals.map(band_of))
+  proved require encoding.describe(index.chunks, chunks)
+  proved require cutting.hold_just(chunks, samples, bands_of(index.signals))
+
+  // Each crossing is either stored as an edge, or counted as ignored.
+  proved require every at, signal in index.signals {
+    cutting.edges_in(chunks, at).size + signal.ignored_crossings
+      == settling.crossings_of(cutting.points_of(samples, at), volts.level(signal.threshold)).size
+  }
 }
 
 // Saves each chunk as it fills, so that only one is in memory, and returns their index.
@@ -115,8 +122,8 @@ pub fn save_chunks(capture: Capture, take input: io.Reader, settings: Settings) 
     invariant rows.voltages.size == signals.size
     invariant if cutter is some(started) {
       started.given == rows.samples
-        and cutting.bands_of(started.followers) == signals.map(band_of)
-        and describe(entries, started.closed)
+        and cutting.bands_of(started.followers) == bands_of(signals)
+        and encoding.describe(entries, started.closed)
         and tiling.tiles(entries, started.given[0].time, started.open.span.start, signals.size)
     } else {
       entries.size == 0 and rows.samples.size == 0
@@ -128,9 +135,10 @@ pub fn save_chunks(capture: Capture, take input: io.Reader, settings: Settings) 
     hasher.add(time, rows.voltages)
     if edit cutter is some(started) {
       progress = started.add(time, rows.voltages)
-      for signal in progress.withdrawn { encoding.withdraw_edge(edit entries, signal) }
+      encoding.withdraw_edges(edit entries, progress.withdrawn)
       if progress.full is some(full) { entries.push(capture.save_chunk(full)) }
     } else {
+      prove signals.map(band_of) == bands_of(signals)
       cutter = Cutter(signals.map(band_of), settings.chunk_samples, time, rows.voltages)
     }
   })
@@ -142,6 +150,7 @@ pub fn save_chunks(capture: Capture, take input: io.Reader, settings: Settings) 
     Signal { ..signals[at], ignored_crossings: finished.followers[at].ignored }
   })
 
+  prove bands_of(counted) == bands_of(signals)
   entries.push(capture.save_chunk(finished.finish()))
   index = Index(counted, entries, hasher.digest())
   claim_stored(index, proof_only(chunks), rows.samples)

@@ -71,10 +71,15 @@ pub spec fn without_edge(chunks: [Chunk], signal: Int) -> [Chunk] {
   earlier = chunks[..chunks.size - 1]
   found = last.edges.get(signal) else []
   if found.size == 0 { return without_edge(earlier, signal) + [last] }
+  earlier + [without_last_edge(last, signal)]
+}
 
-  var shortened = last
+pub spec fn without_last_edge(chunk: Chunk, signal: Int) -> Chunk {
+  require 0 <= signal < chunk.edges.size
+
+  var shortened = chunk
   _ = shortened.edges[signal].pop()
-  earlier + [shortened]
+  shortened
 }
 
 // A sample needs a picosecond after it, for its chunk to end at.
@@ -94,6 +99,13 @@ pub type Cutter {
   claim is_sound(@open) and @open.samples.times.last() == @open.span.end - 1
   claim @followers.size == @open.edges.size
   claim every signal, follower in @followers { follower.points == points_of(@given, signal) }
+  claim every signal, found in @open.edges { leads_to_side(found, @followers[signal]) }
+
+// A signal's latest edge leads to the side that it's on now.
+spec fn leads_to_side(found: [Edge], follower: Follower) -> Bool {
+  edge = found.last() else return true
+  edge.is_rising == (follower.latest.level >= follower.band.threshold)
+}
 
 pub spec fn bands_of(followers: [Follower]) -> [Band] { followers.map(follower => follower.band) }
 
@@ -158,19 +170,38 @@ pub fn Cutter.add(edit self, time: SampleTime, voltages: [Voltage]) -> Progress 
     is_sound(full) and @closed == without_edges(old @closed, result.withdrawn) + [full]
   }
 
-  withdrawn = update_edges(edit @open.edges, edit @followers, time, voltages)
+  spec was = @open
+  spec followers_were = @followers
+  spec sample = Sample { time, voltages }
+  withdrawn =
+    update_edges(edit @open.edges, edit @followers, proof_only(@open.span), time, voltages)
   @open.span.end = time + 1
-  @given = proof_only(@given + [Sample { time, voltages }])
-  @closed = proof_only(without_edges(@closed, withdrawn))
+  prove bands_of(@followers) == bands_of(followers_were)
+  prove every signal, follower in @followers {
+    follower.points == points_of(@given + [sample], signal)
+  }
 
   if @open.samples.times.size >= @max_samples {
     full = cut(edit @open, time, voltages)
-    @closed = proof_only(@closed + [full])
+    proof one_more_sample(
+      @closed,
+      was,
+      [full, @open],
+      withdrawn,
+      @given,
+      sample,
+      bands_of(@followers),
+    )
+    @given = proof_only(@given + [sample])
+    @closed = proof_only(without_edges(@closed, withdrawn) + [full])
     return Progress { withdrawn, full }
   }
 
   @open.samples.times.push(time)
   @open.samples.voltages.extend(voltages)
+  proof one_more_sample(@closed, was, [@open], withdrawn, @given, sample, bands_of(@followers))
+  @given = proof_only(@given + [sample])
+  @closed = proof_only(without_edges(@closed, withdrawn))
   Progress { withdrawn, full: none }
 }
 
@@ -179,13 +210,35 @@ pub fn Cutter.add(edit self, time: SampleTime, voltages: [Voltage]) -> Progress 
 fn update_edges(
   edit found: List<List<Edge>>,
   edit followers: List<Follower>,
-  time: Time,
+  span: ProofOnly<Span>,
+  time: SampleTime,
   voltages: [Voltage],
 ) -> List<Size> {
   proved require found.size == voltages.size, followers.size == voltages.size
+  proved require span.start < span.end <= time
+  proved require every signal, follower in followers {
+    follower.latest.time == span.end - 1
+      and edges.are_sound(found[signal], span)
+      and leads_to_side(found[signal], follower)
+  }
+
+  claim found.size == voltages.size and followers.size == voltages.size and go_up(result)
+  claim every signal in 0..voltages.size {
+    is_updated(signal, old found, found, old followers, followers, result, span, time, voltages)
+  }
 
   var withdrawn = List<Size>()
   for signal, voltage in voltages {
+    invariant found.size == voltages.size and followers.size == voltages.size
+    invariant go_up(withdrawn) and every done in withdrawn { done < signal }
+    invariant every at in signal..voltages.size {
+      found[at] == (old found)[at] and identical(followers[at], (old followers)[at])
+    }
+
+    invariant every at in 0..signal {
+      is_updated(at, old found, found, old followers, followers, withdrawn, span, time, voltages)
+    }
+
     match followers[signal].add(Point { time, level: volts.level(voltage) }) {
       :nothing => {}
       :add(edge) => found[signal].push(edge)

@@ -36,6 +36,11 @@ pub spec fn is_entry_of(entry: Entry, chunk: Chunk) -> Bool {
   any contents: List<u8> { spells(contents, entry, chunk) }
 }
 
+// Each entry describes its chunk's file. Such an entry has to come from saving a chunk.
+pub spec fn describe(entries: [Entry], chunks: [Chunk]) -> Bool {
+  entries.size == chunks.size and every at, entry in entries { is_entry_of(entry, chunks[at]) }
+}
+
 // The contents start with these sections, which have the edges of the chunk's first signals.
 pub spec fn spells_signals(contents: [u8], sections: [Section], chunk: Chunk) -> Bool {
   sections.size <= chunk.edges.size and every signal, section in sections {
@@ -193,12 +198,39 @@ fn encode_samples(span: Span, samples: Samples) -> List<u8> {
   bytes.encode(SavedSamples { gaps, run_lengths, voltages: samples.voltages })
 }
 
-// Takes a signal's latest edge out of these chunks, which have been saved. Their files stay as they
-// are.
-pub fn withdraw_edge(edit entries: List<Entry>, signal: Size) {
-  at = entries.find_last_where(entry => entry.edges[signal].count > 0)
-    else panic("only an edge that was saved is withdrawn")
-  entries[at].edges[signal].count -= 1
+// Takes each of these signals' latest edge out of the saved chunks. Their files stay as they are.
+pub fn withdraw_edges(edit entries: List<Entry>, signals: [Size]) {
+  claim have_same_shape(entries, old entries)
+  claim every chunks: List<Chunk> {
+    if describe(old entries, chunks) { describe(entries, cutting.without_edges(chunks, signals)) }
+  }
+
+  for done, signal in signals {
+    invariant have_same_shape(entries, old entries)
+    invariant every chunks: List<Chunk> {
+      if describe(old entries, chunks) {
+        describe(entries, cutting.without_edges(chunks, signals[..done]))
+      }
+    }
+
+    at = entries.find_last_where(entry => entry.edges[signal].count > 0)
+      else panic("only an edge that was saved is withdrawn")
+    spec were = entries
+    entries[at].edges[signal].count -= 1
+    prove every chunks: List<Chunk> {
+      if describe(old entries, chunks) {
+        describe(entries, cutting.without_edges(chunks, signals[..done + 1]))
+      }
+    } by {
+      withdraws_from_last(were, entries, cutting.without_edges(chunks, signals[..done]), at, signal)
+    }
+  }
+}
+
+pub spec fn have_same_shape(entries: [Entry], others: [Entry]) -> Bool {
+  entries.size == others.size and every at, entry in entries {
+    entry.span == others[at].span and entry.edges.size == others[at].edges.size
+  }
 }
 
 // Returns where a signal's edges start in the file. The samples come after the last signal's.

@@ -25,7 +25,7 @@ test "a withdrawn edge isn't read back, and its chunk keeps its file" {
   var chunks = cut_up(steps, 3)
   files = chunks.map(encode)
   var entries = files.map(file => file.entry)
-  withdraw_edge(edit entries, 1)
+  withdraw_edges(edit entries, [1])
 
   expect chunks[0].edges[1].pop() == Edge { time: 10, is_rising: false }
   for at, file in files {

@@ -26,9 +26,9 @@ pub spec fn are_sound(found: [Edge], span: Span) -> Bool {
 // One sample of one signal.
 pub data Point { time: Time, level: Level }
 
-// Returns the edge between two neighboring samples, if there is one. A signal is high at its
-// threshold and above. The edge is at the picosecond nearest to where a straight line between the
-// samples meets the threshold.
+// Returns the crossing between two neighboring samples, if there is one. A signal is high at its
+// threshold and above. The crossing is at the picosecond nearest to where a straight line between
+// the samples meets the threshold. It's an edge unless hysteresis ignores it.
 pub fn between(before: Point, after: Point, threshold: Level) -> Edge? {
   require before.time < after.time
   claim never panics
