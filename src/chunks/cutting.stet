@@ -229,7 +229,6 @@ fn update_edges(
 
   var withdrawn = List<Size>()
   for signal, voltage in voltages {
-    invariant found.size == voltages.size and followers.size == voltages.size
     invariant go_up(withdrawn) and every done in withdrawn { done < signal }
     invariant every at in signal..voltages.size {
       found[at] == (old found)[at] and identical(followers[at], (old followers)[at])

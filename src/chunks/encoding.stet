@@ -206,7 +206,6 @@ pub fn withdraw_edges(edit entries: List<Entry>, signals: [Size]) {
   }
 
   for done, signal in signals {
-    invariant have_same_shape(entries, old entries)
     invariant every chunks: List<Chunk> {
       if describe(old entries, chunks) {
         describe(entries, cutting.without_edges(chunks, signals[..done]))
