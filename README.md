@@ -34,12 +34,12 @@ error and exits with 3. A command that's refused, or that meets a damaged file, 
 - A span includes `--from` but not `--to`. Times take the units ps, ns, us, ms, s, m and h.
 - The time column is in seconds unless `--time-unit` says otherwise. `-` reads standard input.
 - `--threshold clk=0.9` gives one signal a threshold of its own.
-- Times are kept to the picosecond, up to 46 days either side of 0. Voltages and thresholds are kept
-  as 16-bit floats, which have about three digits. An edge is where a straight line between two
-  stored samples meets the threshold.
-- Ingesting a capture again is allowed, as to change a threshold or the chunk size. It needs the
-  same samples and exactly the same signal names, in the same order, or else `--replace`. The time
-  column's name doesn't count.
+- Times are kept to the picosecond, up to 46 days either side of 0. Voltages, thresholds and
+  hysteresis are kept as 16-bit floats, which have about three digits. A crossing is where a
+  straight line between two stored samples meets the threshold. Without hysteresis, each is an edge.
+- Ingesting a capture again is allowed, as to change a threshold, the hysteresis or the chunk size.
+  It needs the same samples and exactly the same signal names, in the same order, or else
+  `--replace`. The time column's name doesn't count.
 - `ingest --samples N` refuses a CSV that has more or fewer than N samples, even with `--replace`,
   and changes no capture. The header and blank lines don't count. A CSV has no end mark, so without
   `--samples` one that was cut short may be accepted. Even with it, a cut inside the very last
@@ -48,6 +48,25 @@ error and exits with 3. A command that's refused, or that meets a damaged file, 
 On one core, 30 million samples of four signals (1.3 GB of CSV) took 11 s and 9 MB of memory to
 ingest, and 265 MB on disk. A query over all of them took 0.3 s.
 
+### Noisy signals
+A slow, noisy edge crosses its threshold several times. `--hysteresis [SIGNAL=]VOLTS` makes one edge
+of them. It's the whole width of a band around the threshold, and is chosen for each signal as
+`--threshold` is. It's 0 if you leave it out, even when you ingest a capture again.
+
+    printf 'time,clk\n0,0\n10,2.5\n20,1.5\n30,2.5\n40,4\n' > noisy.csv
+    ./tracestore ingest noisy noisy.csv --time-unit ns --threshold 2 --hysteresis 2
+
+    noisy: 5 samples in 1 chunk, from 0ps to 40.001ns
+      clk: 1 edge at 2 V, hysteresis 2 V, 2 crossings ignored
+
+Here a sample at 3 V or above settles the signal high, and one below 1 V settles it low. A capture's
+first and last samples always settle it, by their side of the threshold. Each time that it settles
+at the other level, its last crossing is an edge, at that crossing's own time. Queries judge only
+edges. The samples are stored and exported with all their noise.
+
+**A real glitch that never clears the band is ignored too,** so no query will report it. Keep the
+band just wider than the noise, and watch the count of ignored crossings.
+
 ## What's proved
 The proofs are about commands that finish. That a good capture or query isn't refused is only
 tested. Where a line says *if the files are intact*, its proof supposes that each read of a chunk's
@@ -55,10 +74,13 @@ file gives the bytes that were saved.
 
 **Ingesting**
 - The chunks tile the capture, from its first sample to 1 ps after its last.
-- They hold each row that was parsed, once and in order, and just the edges between each sample and
-  the next, wherever they were cut. So the edges depend only on the stored samples and thresholds.
-- Two neighboring samples give an edge just when they're on opposite sides of the threshold, and
-  it's within half a picosecond of the line's crossing.
+- They hold each row that was parsed, once and in order. They have one edge each time that a signal
+  settles at the other level, which is its last crossing, and no others, wherever they were cut. So
+  the edges depend only on the stored samples, thresholds and hysteresis.
+- Two neighboring samples give a crossing just when they're on opposite sides of the threshold, and
+  it's within half a picosecond of where the line meets it.
+- Hysteresis never adds or moves an edge, and at 0 it removes none. A signal's edges and its stored
+  count of ignored crossings add up to all of its crossings.
 - A signal's edges alternate, in order of time.
 - With `--samples N`, an index is only saved if its chunks hold exactly N samples.
 - Without `--replace`, a stored capture is only overwritten by one with the same signal names, in
@@ -66,13 +88,15 @@ file gives the bytes that were saved.
   only tested.
 
 **Storing**
-- If the files are intact, a chunk's edges and samples read back just as they were saved, unless the
-  disk reports an error. An index's bytes decode to the index that was saved.
+- If the files are intact, a chunk's edges and samples read back just as they were saved, but for an edge
+  that the ingest later found to be noise, unless the disk reports an error. An index's bytes decode
+  to the index that was saved.
 - Whatever a chunk's file holds, any edges that are read from it are in order, alternate, lie inside
   the chunk and are as many as the index says.
 - Looking up a time gives the one chunk that contains it, and none only outside the capture.
-- Compacting gives chunks that tile the same span. If the files are intact, each holds just the
-  samples and edges that the old chunks did in its span. Which chunks it merges is only tested.
+- Compacting gives chunks that tile the same span, and keeps each signal's hysteresis and count of
+  ignored crossings. If the files are intact, each chunk holds just the samples and edges that the
+  old ones did in its span. Which chunks it merges is only tested.
 - An ingest or a compaction removes no file that was already there until it has saved the new index,
   and then none that this lists. This says nothing about crashes or other commands. That it
   overwrites no chunk with a different one, and leaves other people's files, is only tested.
@@ -104,19 +128,24 @@ through the `with` in src/check.stet that puts the two together.
 
 ## What's only tested
 - Reading CSV and the command line, rounding and printing times and voltages, working out a stored
-  voltage's value, choosing each signal's threshold, and all that `list`, `chunks` and `export`
-  print.
+  voltage's value, choosing each signal's threshold and hysteresis, and all that `list`, `chunks`
+  and `export` print.
 - Whole ingests, compactions, exports and queries are compared with a plain model that knows nothing
-  of chunks, on two to four signals with their own thresholds, and any two as clock and data.
+  of chunks, on two to four signals with their own thresholds and hysteresis, and any two as clock
+  and data.
 - Ingesting a capture again, or its export, gives identical chunks. Its export needs no `--replace`,
   whatever its signals are called.
 - A CSV that's refused for its count or its names leaves the stored capture as it was.
-- A capture that the first version stored is still read.
+- A capture that the first version stored is still read, queried and compacted.
 - A damaged file gives the right answer or an error, and hides no other capture from `list`.
 - An export that's stalled in a pipe still gives the whole old capture, and doesn't hang a change.
 - After a kill, a power loss or a disk failure, a capture is the old one or the new one, and two
   commands at once act as if one ran after the other.
 
 ## The code
-In src/, waveform/ has times, voltages and edges, chunks/ has the storage, index/ the index, and
-timing/ the checks. The modules beside main.stet are the command.
+In src/, waveform/ has times, voltages, crossings and hysteresis, chunks/ has the storage, index/ the
+index, and timing/ the checks. The modules beside main.stet are the command.
+
+An ingest saves each chunk as it fills, and takes a crossing for an edge until the signal shows
+otherwise. If that chunk has been saved by then, the index just counts one edge fewer in it. So a
+line that rests inside its band holds no chunk in memory, and no file is written twice.
