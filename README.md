@@ -88,9 +88,9 @@ file gives the bytes that were saved.
   only tested.
 
 **Storing**
-- If the files are intact, a chunk's edges and samples read back just as they were saved, but for an edge
-  that the ingest later found to be noise, unless the disk reports an error. An index's bytes decode
-  to the index that was saved.
+- If the files are intact, a chunk's edges and samples read back just as they were saved, but for an
+  edge that the ingest later found to be noise, unless the disk reports an error. An index's bytes
+  decode to the index that was saved.
 - Whatever a chunk's file holds, any edges that are read from it are in order, alternate, lie inside
   the chunk and are as many as the index says.
 - Looking up a time gives the one chunk that contains it, and none only outside the capture.
@@ -143,8 +143,8 @@ through the `with` in src/check.stet that puts the two together.
   commands at once act as if one ran after the other.
 
 ## The code
-In src/, waveform/ has times, voltages, crossings and hysteresis, chunks/ has the storage, index/ the
-index, and timing/ the checks. The modules beside main.stet are the command.
+In src/, waveform/ has times, voltages, crossings and hysteresis, chunks/ has the storage, index/
+the index, and timing/ the checks. The modules beside main.stet are the command.
 
 An ingest saves each chunk as it fills, and takes a crossing for an edge until the signal shows
 otherwise. If that chunk has been saved by then, the index just counts one edge fewer in it. So a
