@@ -1,13 +1,17 @@
 # Notes
 
 ## Open questions
-None.
+- **Is it all right that `--stop-after N` can print up to three more than N violations?** The Nth
+  can share its picosecond with others: a clock edge can violate both setup and hold, and with
+  `--edge both` two clock edges can have the same time. Going on from 1 ps later would never show
+  those, against rules 3 and 4. So the query finishes that picosecond before it stops. Printing
+  exactly N would need a way to go on from the middle of one.
 
 ## Rules that must always hold
 1. A capture's chunks tile it: no moment is in two chunks, and none falls between two.
 2. Looking up a time gives the one chunk that contains it.
 3. Every clock edge in my span is judged exactly once. If I split the span, the parts together give
-   me the same violations as the whole.
+   me the same violations as the whole. So do a query that stops early and those that go on from it.
 4. If the data changes inside a clock edge's window, I'm told, with the true margin, wherever the
    chunks were cut. If it doesn't, I get no violation.
 5. Edges come from the stored samples, so ingesting a capture again gives identical results.
@@ -27,6 +31,10 @@ None.
     merged.
 13. A line that rests inside its band, for however long, doesn't make an ingest hold those samples
     in memory.
+14. The violations that a query prints with `--stop-after` are the first ones that it prints without
+    it, in the same order and with the same margins.
+15. A query that stops early always says so, and exits with 1.
+16. A query without `--stop-after` judges its whole span, and the option costs it no time.
 
 ## Other rules
 - A signal is high at its threshold and above. A sample that only touches the threshold from below
@@ -47,6 +55,9 @@ None.
 - One judged clock edge and no violation is a pass, even if the data never changes or windows run
   off the capture.
 - The clock and the data have to be different signals.
+- To tell whether a clock edge is left, a query that has its N violations reads on in the clock's
+  edges, as far as the first one to judge. Damage there is an error like any other.
+- The N of `--stop-after` is read as a 64-bit integer, as the other counts are.
 - A capture runs from its first sample to 1 ps after its last. A chunk starts at its first sample.
 - Captures are CSV, and the last line needs no newline.
 - A CSV's times are rounded to the nearest picosecond, and then have to go up. A time on the command
