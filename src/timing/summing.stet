@@ -4,6 +4,8 @@ pub module
 import waveform/times { Span, Time }
 import ./margins { Limits, Side, Verdict }
 
+pub type ViolationCount = Int where it >= 1
+
 pub data Worst { margin: Int, time: Time }
 
 // What was found for one of the two limits.
@@ -90,4 +92,20 @@ pub fn Summary.has_violations(self) -> Bool {
   }
 
   @setup.violations > 0 or @hold.violations > 0
+}
+
+// Counts setup and hold together.
+pub fn Summary.violations(self) -> Int { @setup.violations + @hold.violations }
+
+// Returns how many of these verdicts it takes to find `wanted` violations, or all if they have
+// fewer. A query can only go on from a later time, so verdicts at the same time stay together.
+pub fn needed_for(verdicts: [Verdict], wanted: ViolationCount) -> Size {
+  var found = 0
+  for at, verdict in verdicts {
+    if found >= wanted and verdict.time != verdicts[at - 1].time { return at }
+    found += Int(margins.is_violation(verdict.setup_margin))
+    found += Int(margins.is_violation(verdict.hold_margin))
+  }
+
+  verdicts.size
 }
