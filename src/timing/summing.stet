@@ -55,6 +55,7 @@ pub type Summary {
   pub readonly hold: Tally = Tally {},
   // Windows that run off the capture, where a change of the data wouldn't have been seen.
   pub readonly incomplete_windows: Size = 0,
+  pub continue_from: Time? = none,  // where to go on, if the query stopped early
 }
   claim @clock_edges == @verdicts.size
   claim is_tally_of(@setup, @verdicts, :setup) and is_tally_of(@hold, @verdicts, :hold)

@@ -8,12 +8,19 @@ import index/tiling { Entry, Index }
 import waveform/edges { Edge }
 import waveform/times { Span, Time }
 import ./margins { Limits, Verdict }
-import ./summing { Summary }
+import ./summing { Summary, ViolationCount }
 
 pub type ActiveEdge = rising | falling | both
 
 // `clock` and `data` are positions among the index's signals.
-pub data Query { clock: Size, data: Size, active: ActiveEdge, span: Span, limits: Limits }
+pub data Query {
+  clock: Size,
+  data: Size,
+  active: ActiveEdge,
+  span: Span,
+  limits: Limits,
+  stop_after: ViolationCount? = none,
+}
 
 pub data Unreadable { reason: LogLine }
 
@@ -89,7 +96,8 @@ pub spec fn is_answer(summary: Summary, index: Index, query: Query) -> Bool {
     }
 }
 
-// Reports the verdicts on the span's clock edges, in order of time, and adds them up.
+// Reports the verdicts on the span's clock edges, in order of time, and adds them up. It stops once
+// it has the violations that `stop_after` asks for.
 pub fn run(index: Index, query: Query) -> Summary fails Unreadable uses Findings, StoredEdges {
   require query.clock < index.signals.size, query.data < index.signals.size
 
@@ -137,8 +145,22 @@ pub fn run(index: Index, query: Query) -> Summary fails Unreadable uses Findings
     }
 
     verdicts = judge_chunk(index, query, busy, chunk)
-    Findings.add(verdicts)
-    summary.add_all(verdicts)
+    count = if query.stop_after is some(wanted) {
+      summing.needed_for(verdicts, wanted - summary.violations())
+    } else {
+      verdicts.size
+    }
+
+    Findings.add(verdicts[..count])
+    summary.add_all(verdicts[..count])
+    if query.stop_after is some(wanted) and summary.violations() >= wanted {
+      if count < verdicts.size or has_edge_to_judge(index, query, chunk + 1, positions.end) {
+        summary.continue_from = verdicts[count - 1].time + 1
+      }
+
+      return summary
+    }
+
     prove every clock: List<List<Edge>> {
       if chunk < clock.size {
         asked_times(query, joined(clock[..chunk + 1]))
@@ -222,6 +244,16 @@ fn judge_chunk(index: Index, query: Query, busy: [Size], chunk: Size) -> List<Ve
   }
 
   verdicts
+}
+
+// Looks in the chunks from `start` up to `end`, and reads only those where the clock has an edge.
+fn has_edge_to_judge(index: Index, query: Query, start: Size, end: Size) -> Bool {
+  for chunk in start..end {
+    if index.chunks[chunk].edges[query.clock].count == 0 { continue }
+    if StoredEdges.read(chunk, query.clock).any(edge => is_selected(edge, query)) { return true }
+  }
+
+  false
 }
 
 fn is_selected(edge: Edge, query: Query) -> Bool {

@@ -53,9 +53,39 @@ test "a span takes in its start but not its end, and its windows reach outside i
   expect sweep(index, 100, 199) == [(100, -7, 93)] and sweep(index, 199, 200) == [(199, 92, -6)]
 }
 
+// Returns the chunk and the signal of each read so far.
+fn reads() -> List<(Size, Size)> {
+  StoredEdges.read.calls.map(call => (call.args.chunk, call.args.signal))
+}
+
 test "only the chunks that have the nearest data edges are read"
     with StoredEdges = FakeEdges { signals: [[350], [10, 120, 590]] } {
   expect sweep(StoredEdges.index(), 300, 400) == [(350, 220, 230)]
-  expect StoredEdges.read.calls.map(call => (call.args.chunk, call.args.signal))
-    == [(3, 0), (1, 1), (5, 1)]
+  expect reads() == [(3, 0), (1, 1), (5, 1)]
+}
+
+// Returns the times that are judged from 0 up to `end`, and where to go on.
+fn stopped(index: Index, end: Int, stop_after: ViolationCount) -> (List<Int>, Int?) {
+  (span, limits) = (Span { start: 0, end }, Limits { setup: 10, hold: 10 })
+  query = Query { clock: 0, data: 1, active: :rising, span, limits, stop_after }
+  var found = Collected {}
+  summary = with Findings = edit found { run(index, query) }
+  expect summary.clock_edges == found.verdicts.size
+  (found.verdicts.map(verdict => Int(verdict.time)), summary.continue_from)
+}
+
+test "a sweep stops at the last violation that's wanted, and says if a clock edge is left"
+    with StoredEdges = FakeEdges { signals: [[20, 50, 80, 150, 450], [15, 85, 145]] } {
+  index = StoredEdges.index()
+  expect stopped(index, 600, 1) == ([20], 21)
+  expect stopped(index, 600, 2) == ([20, 50, 80], 81)
+  expect stopped(index, 451, 3) == ([20, 50, 80, 150], 151)
+  expect stopped(index, 450, 3) == ([20, 50, 80, 150], none)
+  expect stopped(index, 600, 4) == ([20, 50, 80, 150, 450], none)
+}
+
+test "a sweep that has stopped reads only the next chunk that has a clock edge"
+    with StoredEdges = FakeEdges { signals: [[20, 350, 450, 550], [15, 120, 345, 445]] } {
+  expect stopped(StoredEdges.index(), 600, 1) == ([20], 21)
+  expect reads() == [(0, 0), (0, 1), (1, 1), (3, 0)]
 }
