@@ -8,6 +8,7 @@ import chunks/compacting
 import chunks/cutting { SampleCount }
 import chunks/store { Capture, Name }
 import index/tiling { Index }
+import timing/summing { ViolationCount }
 import timing/sweep { ActiveEdge }
 import waveform/times { Unit }
 import ./arguments { TimeText }
@@ -41,13 +42,14 @@ data Ingest {
 }
 
 data Query {
-  clock: Text,                 // the clock's signal
-  data: Text,                  // the data's signal
-  setup: TimeText,             // how long the data has to be steady before a clock edge
-  hold: TimeText,              // and after it
-  edge: ActiveEdge = :rising,  // the clock edges to judge
-  from: TimeText?,             // the start of the span (default: the capture's)
-  to: TimeText?,               // its end, which isn't included (default: the capture's)
+  clock: Text,                  // the clock's signal
+  data: Text,                   // the data's signal
+  setup: TimeText,              // how long the data has to be steady before a clock edge
+  hold: TimeText,               // and after it
+  edge: ActiveEdge = :rising,   // the clock edges to judge
+  from: TimeText?,              // the start of the span (default: the capture's)
+  to: TimeText?,                // its end, which isn't included (default: the capture's)
+  stop_after: ViolationCount?,  // stop after N violations, and say where to go on
 }
 
 data Compact {
@@ -65,7 +67,7 @@ data Export {
 
 Query is cli.Cli {
   clock as "--clock SIGNAL", data as "--data SIGNAL", setup as "--setup TIME", hold as "--hold TIME"
-  edge as "--edge", from as "--from TIME", to as "--to TIME"
+  edge as "--edge", from as "--from TIME", to as "--to TIME", stop_after as "--stop-after N"
 }
 
 Chunks is cli.Cli { at as "--at TIME" }
@@ -164,7 +166,15 @@ fn run_query(folder: Path, name: Name, options: Query) -> u8 {
   store.read(folder, name, (capture, index) => {
     clock = signal_named(index, options.clock)
     data = signal_named(index, options.data)
-    query = sweep.Query { clock, data, active: options.edge, span, limits }
+    query = sweep.Query {
+      clock,
+      data,
+      active: options.edge,
+      span,
+      limits,
+      stop_after: options.stop_after,
+    }
+
     summary = check.print_violations(capture, index, query)
     io.write_stdout(report.summary(summary))
     if summary.has_violations() { exit_code = 1 }
@@ -184,6 +194,7 @@ spec fn is_asked(query: sweep.Query, options: Query, index: Index) -> Bool {
     and query.limits.hold == options.hold.time
     and query.span.start == (options.from?.time else -times.max_time)
     and query.span.end == (options.to?.time else times.max_time)
+    and query.stop_after == options.stop_after
 }
 
 fn signal_named(index: Index, name: Str) -> Size {

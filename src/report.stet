@@ -45,6 +45,10 @@ pub fn summary(found: Summary) -> Text {
     text.add("windows that run off the capture: {found.incomplete_windows}\n")
   }
 
+  if found.continue_from is some(time) {
+    text.add("stopped early, continue with --from {times.format(time)}\n")
+  }
+
   text
 }
 
