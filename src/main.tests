@@ -3,7 +3,7 @@ import server/scenarios {
   CommandResult, check_all_or_nothing, check_concurrent, main_host, read_file_bytes, remove_file,
   run_command, write_file,
 }
-import ./model { ChunkSize, Offset, Question }
+import ./model { ChunkSize, Offset, Question, StopAfter }
 
 // At 1 V, the clock rises at 5, 25 and 45 ns, and the data changes at 2.5, 27.5 and 45 ns.
 const bus_csv = """
@@ -737,6 +737,14 @@ fn query_model(
   run_command("query a {model.arguments(capture, question, from, to)}")
 }
 
+fn result_for(stdout: Str) -> CommandResult {
+  if stdout.starts_with("clock edges judged: 0\n") {
+    CommandResult { exit_code: 3, stdout, stderr: no_edge_message }
+  } else {
+    CommandResult { exit_code: Int(stdout.contains("violation at")), stdout }
+  }
+}
+
 test "a query matches the model, wherever the chunks were cut" (
   capture: model.Capture,
   size: ChunkSize,
@@ -746,21 +754,18 @@ test "a query matches the model, wherever the chunks were cut" (
   with_tool(() => {
     ingest_model(capture, size)
     for (from, to) in [(min(ends[0], ends[1]), max(ends[0], ends[1])), (0, 60)] {
-      stdout = model.answer(capture, question, from, to)
-      expected = if stdout.starts_with("clock edges judged: 0\n") {
-        CommandResult { exit_code: 3, stdout, stderr: no_edge_message }
-      } else {
-        CommandResult { exit_code: Int(stdout.contains("violation at")), stdout }
-      }
-
-      expect query_model(capture, question, from, to) == expected
+      expect query_model(capture, question, from, to)
+        == result_for(model.answer(capture, question, from, to))
     }
   })
 }
 
-fn violations(capture: model.Capture, question: Question, from: Offset, to: Offset) -> List<Text> {
-  stdout = query_model(capture, question, from, to).stdout
+fn violations_in(stdout: Str) -> List<Text> {
   stdout.lines().filter(line => line.contains("violation at")).map(line => Text(line))
+}
+
+fn violations(capture: model.Capture, question: Question, from: Offset, to: Offset) -> List<Text> {
+  violations_in(query_model(capture, question, from, to).stdout)
 }
 
 test "the parts of a span have the same violations as the whole" (
@@ -778,6 +783,34 @@ test "the parts of a span have the same violations as the whole" (
     }
 
     expect together == violations(capture, question, 0, 60)
+  })
+}
+
+test "each page of a query matches the model, and together they have all its violations" (
+  capture: model.Capture,
+  size: ChunkSize,
+  question: Question,
+  end: Offset,
+  stop_after: StopAfter,
+) with scenarios {
+  with_tool(() => {
+    ingest_model(capture, size)
+    for to in [end, 60] {
+      var from: Offset = 0, together = List<Text>()
+      loop {
+        arguments = model.arguments(capture, question, from, to)
+        page = run_command("query a {arguments} --stop-after {stop_after}")
+        expect page == result_for(model.answer(capture, question, from, to, stop_after))
+
+        printed = violations_in(page.stdout)
+        together.extend(printed)
+        (_, some(time)) = page.stdout.cut_text("continue with --from ") else break
+        expect page.exit_code == 1 and stop_after <= printed.size <= stop_after + 3
+        from = model.offset_of(time.trim())
+      }
+
+      expect together == violations(capture, question, 0, to)
+    }
   })
 }
 
@@ -927,6 +960,32 @@ test "a missing chunk is an error" with scenarios {
     remove_file(path_of_chunk("20ns"))
     result = run_command("{query_bus} --setup 0 --hold 0")
     expect result.exit_code == 2 and result.stderr.contains("no such file")
+  })
+}
+
+test "a query that stops meets damage only as far as the next clock edge" with scenarios {
+  with_bus(() => {
+    command = "{query_bus} --setup 3ns --hold 0 --stop-after 1"
+    stopped = run_command(command)
+    expect stopped.stdout.ends_with("continue with --from 5.001ns\n")
+    remove_file(path_of_chunk("40ns"))
+    expect run_command(command) == stopped
+  })
+}
+
+test "a query that can't tell whether a clock edge is left gives an error, and no summary"
+    with scenarios {
+  with_tool(() => {
+    // The last chunk has the clock's second rise, and no edge of the data.
+    input = "t,clk,data\n0,0,0\n10,2,4\n20,0,4\n30,2,4\n"
+    command = "ingest bus - --time-unit ns --threshold 1 --chunk-samples 2"
+    expect run_command(command, input: input).exit_code == 0
+    path = path_of_chunk("20ns")
+    write_file(path, "")
+    expect run_command("{query_bus} --setup 3ns --hold 0 --stop-after 1") == CommandResult {
+      ..refusal("\"{path}\" is damaged"),
+      stdout: "setup violation at 5ns, margin -500ps\n",
+    }
   })
 }
 

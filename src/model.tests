@@ -9,6 +9,7 @@ type Limit = Int where 0 <= it <= 12
 type Pick = Int where 0 <= it <= 3
 pub type Offset = Int where 0 <= it <= 60
 pub type ChunkSize = Int where 1 <= it <= 5
+pub type StopAfter = Int where 1 <= it <= 6
 
 // A capture has a signal for each threshold, and any further volts in its steps are left out. Half
 // of its hysteresis may be a whole number of volts, so samples often sit on the ends of the band.
@@ -67,6 +68,11 @@ pub fn arguments(capture: Capture, question: Question, from: Offset, to: Offset)
   (clock, data) = signals(capture, question)
   "--clock {names[clock]} --data {names[data]} --setup {question.setup}ps --hold {question.hold}ps"
     + " --edge {question.direction.name} --from {origin + from}ps --to {origin + to}ps"
+}
+
+// Reads a time that a query printed.
+pub fn offset_of(time: Str) -> Offset {
+  (time.trim_suffix("ps").to_int() else panic("it's in picoseconds")) - origin
 }
 
 // `sample` is the position of the sample after it.
@@ -140,7 +146,13 @@ fn tally(margins: [(Int, Int)]) -> Text {
 }
 
 // Returns all that the query should print.
-pub fn answer(capture: Capture, question: Question, from: Offset, to: Offset) -> Text {
+pub fn answer(
+  capture: Capture,
+  question: Question,
+  from: Offset,
+  to: Offset,
+  stop_after: StopAfter? = none,
+) -> Text {
   times = sample_times(capture.steps)
   (clock_signal, data_signal) = signals(capture, question)
   changes = edge_times(capture, data_signal, :both)
@@ -148,7 +160,10 @@ pub fn answer(capture: Capture, question: Question, from: Offset, to: Offset) ->
     .filter(time => origin + from <= time < origin + to)
 
   var text = "", setups = List<(Int, Int)>(), holds = List<(Int, Int)>()
+  var judged = List<Int>()
   for time in clock {
+    if stop_after is some(count) and text.lines().size >= count and not judged.has(time) { break }
+    judged.push(time)
     if changes.filter(change => change <= time).max() is some(change) {
       margin = time - change - question.setup
       setups.push((margin, time))
@@ -162,10 +177,14 @@ pub fn answer(capture: Capture, question: Question, from: Offset, to: Offset) ->
     }
   }
 
-  text.add("clock edges judged: {clock.size}\nsetup: {tally(setups)}\nhold: {tally(holds)}\n")
-  incomplete = clock.count(
+  text.add("clock edges judged: {judged.size}\nsetup: {tally(setups)}\nhold: {tally(holds)}\n")
+  incomplete = judged.count(
     time => time - question.setup < times[0] or time + question.hold > times[times.size - 1]
   )
   if incomplete > 0 { text.add("windows that run off the capture: {incomplete}\n") }
+  if judged.size < clock.size {
+    text.add("stopped early, continue with --from {judged[judged.size - 1] + 1}ps\n")
+  }
+
   text
 }
