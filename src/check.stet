@@ -75,6 +75,7 @@ pub proof fn sweeps_the_edges_that_were_cut(chunks: [Chunk], signal: Int) {
 
 pub fn print_violations(capture: Capture, index: Index, query: Query) -> Summary {
   claim if succeeds { printed() == lines_for(result.verdicts) }
+  claim if succeeds { sweep.stops_as_asked(result, query) }
 
   // The answer is that of one sweep, whose reads are of this capture. A claim can't look through a
   // `with`, so the sweep's claims are joined to `EdgeFiles.read`'s by these lines, and not by

@@ -145,6 +145,13 @@ fn run_query(folder: Path, name: Name, options: Query) -> u8 {
     }
   }
 
+  // Nor is it signed off by a query that left part of its span.
+  claim if succeeds {
+    every check.print_violations(_, _, _) returned summary {
+      if summary.continue_from is not none { result == 1 }
+    }
+  }
+
   claim never uses Stdout except [Console.print, io.write_stdout]
 
   // The violations, the summary and the exit code all come from one answer to what was asked.

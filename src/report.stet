@@ -39,6 +39,10 @@ pub fn violation(side: Side, time: Time, margin: Int) -> Text {
 }
 
 pub fn summary(found: Summary) -> Text {
+  claim if found.continue_from is some(time) {
+    result.ends_with("stopped early, continue with --from {times.format(time)}\n")
+  }
+
   var text = "clock edges judged: {found.clock_edges}\n"
   text.add("setup: {tally_text(found.setup)}\nhold: {tally_text(found.hold)}\n")
   if found.incomplete_windows > 0 {

@@ -79,15 +79,46 @@ spec fn reported_times() -> [Int] {
   Findings.add.calls.flat_map(call => call.args.verdicts.map(verdict => Int(verdict.time)))
 }
 
-// The summary has one verdict for each clock edge in the span, which is right for the data edges
-// of the whole capture.
+// The times that the same query asks about when it goes on from `continue_from`, if there is one.
+pub spec fn left_times(query: Query, continue_from: Time?, clock: [Edge]) -> [Int] {
+  start = continue_from else return []
+  asked_times(Query { ..query, span: Span { ..query.span, start } }, clock)
+}
+
+// Each clock edge in the span is either judged, or left for the query that goes on, and not both.
+// A query only says to go on if one is left.
+pub spec fn covers_span(judged: [Int], query: Query, continue_from: Time?, clock: [Edge]) -> Bool {
+  judged + left_times(query, continue_from, clock) == asked_times(query, clock)
+    and (continue_from is none or left_times(query, continue_from, clock).size > 0)
+}
+
+// A query stops neither before nor after it has the violations that it wants, and goes on from 1 ps
+// after its last verdict.
+pub spec fn stops_as_asked(summary: Summary, query: Query) -> Bool {
+  wanted = query.stop_after else return summary.continue_from is none
+  summing.stops_at(summary.verdicts, wanted)
+    and if summary.continue_from is some(start) {
+      summing.violations_in(summary.verdicts) >= wanted
+        and summary.verdicts.last() is some(last)
+        and start == last.time + 1
+    }
+}
+
+// The summary has one verdict for each clock edge in the span, up to where it says to go on. Each
+// is right for the data edges of the whole capture.
 pub spec fn is_answer(summary: Summary, index: Index, query: Query) -> Bool {
   summary.limits == query.limits
     and summary.captured == index.span()
+    and stops_as_asked(summary, query)
     and every clock: List<List<Edge>> {
       every data: List<List<Edge>> {
         if is_stored(index, query.clock, clock) and is_stored(index, query.data, data) {
-          summary.verdicts.map(verdict => Int(verdict.time)) == asked_times(query, joined(clock))
+          covers_span(
+            summary.verdicts.map(verdict => Int(verdict.time)),
+            query,
+            summary.continue_from,
+            joined(clock),
+          )
             and every verdict in summary.verdicts {
               margins.is_right(verdict, joined(data), query.limits)
             }
@@ -103,10 +134,10 @@ pub fn run(index: Index, query: Query) -> Summary fails Unreadable uses Findings
 
   claim if succeeds { is_answer(result, index, query) }
 
-  // Each clock edge in the span gets one verdict, and nothing else gets one.
+  // Each clock edge in the span gets one verdict, now or on going on, and nothing else gets one.
   claim every clock: List<List<Edge>> {
     if succeeds and is_stored(index, query.clock, clock) {
-      reported_times() == asked_times(query, joined(clock))
+      covers_span(reported_times(), query, result.continue_from, joined(clock))
     }
   }
 
@@ -127,6 +158,12 @@ pub fn run(index: Index, query: Query) -> Summary fails Unreadable uses Findings
   var summary = Summary(query.limits, index.span())
   for chunk in positions.start..positions.end {
     invariant summary.limits == query.limits and summary.captured == index.span()
+    invariant summary.continue_from is none
+    invariant if query.stop_after is some(wanted) {
+      summing.violations_in(summary.verdicts) < wanted
+        and summing.stops_at(summary.verdicts, wanted)
+    }
+
     invariant summary.verdicts.map(verdict => Int(verdict.time)) == reported_times()
     invariant every clock: List<List<Edge>> {
       every data: List<List<Edge>> {
@@ -151,11 +188,28 @@ pub fn run(index: Index, query: Query) -> Summary fails Unreadable uses Findings
       verdicts.size
     }
 
+    prove if query.stop_after is some(wanted) {
+      summing.stops_at(summary.verdicts + verdicts[..count], wanted)
+    } by {
+      summing.still_stops_at(summary.verdicts, verdicts[..count], query.stop_after else 0)
+    }
+
     Findings.add(verdicts[..count])
     summary.add_all(verdicts[..count])
     if query.stop_after is some(wanted) and summary.violations() >= wanted {
       if count < verdicts.size or has_edge_to_judge(index, query, chunk + 1, positions.end) {
         summary.continue_from = verdicts[count - 1].time + 1
+      }
+
+      spec times = verdicts.map(verdict => Int(verdict.time))
+      prove every clock: List<List<Edge>> {
+        if is_stored(index, query.clock, clock) {
+          covers_span(reported_times(), query, summary.continue_from, joined(clock))
+        }
+      } by {
+        a_stop_loses_nothing(
+          index, query, clock, chunk, positions.end, times, count, summary.continue_from,
+        )
       }
 
       return summary
@@ -248,7 +302,19 @@ fn judge_chunk(index: Index, query: Query, busy: [Size], chunk: Size) -> List<Ve
 
 // Looks in the chunks from `start` up to `end`, and reads only those where the clock has an edge.
 fn has_edge_to_judge(index: Index, query: Query, start: Size, end: Size) -> Bool {
+  claim every clock: List<List<Edge>> {
+    if succeeds and is_stored(index, query.clock, clock) and end <= clock.size {
+      result == any chunk in start..end { asked_times(query, clock[chunk]).size > 0 }
+    }
+  }
+
   for chunk in start..end {
+    invariant every clock: List<List<Edge>> {
+      if is_stored(index, query.clock, clock) and end <= clock.size {
+        every earlier in start..chunk { asked_times(query, clock[earlier]).size == 0 }
+      }
+    }
+
     if index.chunks[chunk].edges[query.clock].count == 0 { continue }
     if StoredEdges.read(chunk, query.clock).any(edge => is_selected(edge, query)) { return true }
   }

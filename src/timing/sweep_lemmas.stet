@@ -75,6 +75,123 @@ proof fn split_in_order(query: Query, clock: [Edge], middle: Time) {
   }
 }
 
+// The times that are asked about keep their edges' order and bounds.
+proof fn asked_are_in_order(query: Query, clock: [Edge]) {
+  require edges.is_in_order(clock)
+  claim every time in asked_times(query, clock) {
+    query.span.start <= time and any edge in clock { edge.time == time }
+  }
+
+  claim every later in 0..asked_times(query, clock).size {
+    every earlier in 0..later {
+      asked_times(query, clock)[earlier] <= asked_times(query, clock)[later]
+    }
+  }
+
+  if clock.last() is some(last) {
+    asked_are_in_order(query, clock[..clock.size - 1])
+    prove clock == clock[..clock.size - 1] + [last]
+  }
+}
+
+// Returns the times that are asked about in the chunks from `start` up to `end`.
+spec fn asked_in(query: Query, clock: [List<Edge>], start: Int, end: Int) -> [Int] {
+  if not 0 <= start < end <= clock.size { return [] }
+  asked_in(query, clock, start, end - 1) + asked_times(query, clock[end - 1])
+}
+
+proof fn later_chunks(index: Index, query: Query, clock: [List<Edge>], chunk: Int, end: Int) {
+  require describes(index, query.clock, clock), 0 <= chunk < end <= clock.size
+  claim asked_times(query, joined(clock[..end]))
+    == asked_times(query, joined(clock[..chunk + 1])) + asked_in(query, clock, chunk + 1, end)
+  claim every time in asked_in(query, clock, chunk + 1, end) {
+    index.chunks[chunk].span.end <= time
+  }
+
+  claim (asked_in(query, clock, chunk + 1, end).size > 0)
+    == any later in chunk + 1..end { asked_times(query, clock[later]).size > 0 }
+  decreases end
+
+  if chunk + 1 < end {
+    later_chunks(index, query, clock, chunk, end - 1)
+    one_more_chunk(query, clock, end - 1)
+    asked_are_in_order(query, clock[end - 1])
+    tiling.chunks_are_in_order(index)
+  }
+}
+
+proof fn going_on_filters(query: Query, clock: [Edge], start: Time) {
+  require query.span.start <= start
+  claim left_times(query, start, clock) == asked_times(query, clock).filter(time => time >= start)
+
+  if clock.last() is some(last) {
+    going_on_filters(query, clock[..clock.size - 1], start)
+    prove clock == clock[..clock.size - 1] + [last]
+  }
+}
+
+proof fn going_on_asks_the_rest(
+  query: Query,
+  clock: [Edge],
+  judged: [Int],
+  rest: [Int],
+  start: Time,
+) {
+  require query.span.start <= start, judged + rest == asked_times(query, clock)
+  require (every time in judged { time < start }), every time in rest { time >= start }
+  claim left_times(query, start, clock) == rest
+
+  going_on_filters(query, clock, start)
+  prove judged.filter(time => time >= start).size == 0
+  prove rest.filter(time => time >= start) == rest
+}
+
+// A sweep stops after `count` of the `times` in this chunk, and no chunk from `end` on is asked
+// about.
+proof fn a_stop_loses_nothing(
+  index: Index,
+  query: Query,
+  clock: [List<Edge>],
+  chunk: Int,
+  end: Int,
+  times: [Int],
+  count: Int,
+  continue_from: Time?,
+) {
+  require describes(index, query.clock, clock), 0 <= chunk < end <= clock.size
+  require asked_times(query, joined(clock[..end])) == asked_times(query, joined(clock))
+  require times == asked_times(query, clock[chunk]), 0 < count <= times.size
+  require count == times.size or times[count] != times[count - 1]
+  require (continue_from is not none)
+    == (count < times.size
+      or any later in chunk + 1..end { asked_times(query, clock[later]).size > 0 })
+  require if continue_from is some(start) { start == times[count - 1] + 1 }
+  claim covers_span(
+    asked_times(query, joined(clock[..chunk])) + times[..count],
+    query,
+    continue_from,
+    joined(clock),
+  )
+
+  earlier = asked_times(query, joined(clock[..chunk]))
+  judged = earlier + times[..count]
+  rest = times[count..] + asked_in(query, clock, chunk + 1, end)
+  one_more_chunk(query, clock, chunk)
+  later_chunks(index, query, clock, chunk, end)
+  prove times == times[..count] + times[count..]
+  prove judged + rest == asked_times(query, joined(clock))
+  if continue_from is some(start) {
+    joined_is_in_order(index, query.clock, clock, chunk)
+    asked_are_in_order(query, joined(clock[..chunk]))
+    asked_are_in_order(query, clock[chunk])
+    prove index.chunks[chunk].span.start < start <= index.chunks[chunk].span.end
+    prove every time in earlier { time < start }
+    prove every time in times[..count] { time < start }
+    prove every time in times[count..] { time >= start }
+    going_on_asks_the_rest(query, joined(clock), judged, rest, start)
+  }
+}
+
 proof fn gathered_members(chunks: [Size], by_chunk: [List<Edge>]) {
   require every chunk in chunks { chunk < by_chunk.size }
   claim every chunk in chunks {
