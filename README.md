@@ -48,6 +48,26 @@ error and exits with 3. A command that's refused, or that meets a damaged file, 
 On one core, 30 million samples of four signals (1.3 GB of CSV) took 11 s and 9 MB of memory to
 ingest, and 265 MB on disk. A query over all of them took 0.3 s.
 
+### A few violations at a time
+`--stop-after N` stops a query once it has printed N violations, counting setup and hold together.
+
+    ./tracestore query bus --clock clk --data data --setup 3ns --hold 4ns --stop-after 1
+
+    setup violation at 5ns, margin -500ps
+    clock edges judged: 1
+    setup: 1 violation, worst margin -500ps at 5ns
+    hold: 0 violations, worst margin 18.5ns at 5ns
+    stopped early, continue with --from 5.001ns
+
+Run it again with that `--from` for the next few, until the last line no longer appears. It only
+appears if the span has another clock edge to judge, and the query then exits with 1.
+
+**A stopped query's counts and worst margins aren't those of the whole span.** They cover only the
+clock edges that it judged, and so does the exit code of each query that goes on: the last may be 0.
+
+Any other violations at the very time of the Nth are printed too, since the next query starts after
+them. That can be one more, or up to three with `--edge both`.
+
 ### Noisy signals
 A slow, noisy edge crosses its threshold several times. `--hysteresis [SIGNAL=]VOLTS` makes one edge
 of them. It's the whole width of a band around the threshold, and is chosen for each signal as
@@ -104,11 +124,16 @@ file gives the bytes that were saved.
 
 **Querying**
 - If the files are intact:
-  - every clock edge in the span is judged exactly once, and no others are;
+  - every clock edge in the span is judged exactly once, in order, and no others are. A query that
+    stops early judges the first ones, and leaves just those from where it says to go on, of which
+    there's at least one;
   - each margin is the least that any data edge of the whole capture leaves, wherever the chunks
     were cut, and a clock edge has a violation just when the data changes inside its window;
   - the two parts of a split span judge the same clock edges as the whole, with the same margins.
-- The query that's run has the signals, limits, edge and span of the parsed command line.
+- A query only stops early with `--stop-after N`, and once it has N violations. It judges no clock
+  edge later than the Nth's. If it stops early, its summary ends by saying to go on from 1 ps after
+  that, and it exits with 1. That it reads little of the rest of the span is only tested.
+- The query that's run has the signals, limits, edge, span and N of the parsed command line.
 - Each violation is printed once, in the order that it was judged, and nothing else is but the
   summary. The summary's counts and worst margins are those of the same clock edges. How these
   numbers are put into words is only tested.
@@ -133,6 +158,7 @@ through the `with` in src/check.stet that puts the two together.
 - Whole ingests, compactions, exports and queries are compared with a plain model that knows nothing
   of chunks, on two to four signals with their own thresholds and hysteresis, and any two as clock
   and data.
+- Going on from each printed `--from` gives all of a span's violations, once each and in order.
 - Ingesting a capture again, or its export, gives identical chunks. Its export needs no `--replace`,
   whatever its signals are called.
 - A CSV that's refused for its count or its names leaves the stored capture as it was.
