@@ -88,62 +88,68 @@ edges. The samples are stored and exported with all their noise.
 band just wider than the noise, and watch the count of ignored crossings.
 
 ## What's proved
-The proofs are about commands that finish. That a good capture or query isn't refused is only
-tested. Where a line says *if the files are intact*, its proof supposes that each read of a chunk's
-file gives the bytes that were saved.
+These limits apply to all of the proofs:
+- Each is about one command that finishes. None covers a crash or two commands at once, or follows a
+  capture from one command to the next. That a good capture or query isn't refused is only tested.
+- They're about the samples as they're stored, with voltages rounded to 16 bits. That rounding can
+  move a slow edge, and so a margin, by far more than a picosecond.
+- *If the files are intact* means that each read of a chunk's file gives the bytes that were saved.
+- They cover the numbers that a command works out. How it puts them into words is only tested.
 
 **Ingesting**
 - The chunks tile the capture, from its first sample to 1 ps after its last.
-- They hold each row that was parsed, once and in order. They have one edge each time that a signal
-  settles at the other level, which is its last crossing, and no others, wherever they were cut. So
-  the edges depend only on the stored samples, thresholds and hysteresis.
-- Two neighboring samples give a crossing just when they're on opposite sides of the threshold, and
-  it's within half a picosecond of where the line meets it.
-- Hysteresis never adds or moves an edge, and at 0 it removes none. A signal's edges and its stored
-  count of ignored crossings add up to all of its crossings.
-- A signal's edges alternate, in order of time.
-- With `--samples N`, an index is only saved if its chunks hold exactly N samples.
+- They hold each row that was parsed, once and in order.
+- Two neighboring samples give a crossing just when they're on opposite sides of the threshold. It's
+  within half a picosecond of where a straight line between them meets the threshold.
+- Each time that a signal settles at the other level, its last crossing is stored as an edge. It has
+  no other edges. So the edges depend only on the stored samples, thresholds and hysteresis, and not
+  on where the chunks were cut.
+- Hysteresis never adds or moves an edge, and at 0 it removes none. Every crossing is either stored
+  as an edge or counted as ignored.
+- A signal's edges are in order of time, and rise and fall by turns.
+- With `--samples N`, a capture is only stored if it has exactly N samples.
 - Without `--replace`, a stored capture is only overwritten by one with the same signal names, in
   the same order, and the same 64-bit hash of its samples. That other samples give another hash is
-  only tested.
+  only tested. A capture that has lost its `index` file isn't protected.
 
 **Storing**
-- If the files are intact, a chunk's edges and samples read back just as they were saved, but for an
-  edge that the ingest later found to be noise, unless the disk reports an error. An index's bytes
-  decode to the index that was saved.
-- Whatever a chunk's file holds, any edges that are read from it are in order, alternate, lie inside
-  the chunk and are as many as the index says.
-- Looking up a time gives the one chunk that contains it, and none only outside the capture.
-- Compacting gives chunks that tile the same span, and keeps each signal's hysteresis and count of
-  ignored crossings. If the files are intact, each chunk holds just the samples and edges that the
-  old ones did in its span. Which chunks it merges is only tested.
-- An ingest or a compaction removes no file that was already there until it has saved the new index,
-  and then none that this lists. This says nothing about crashes or other commands. That it
-  overwrites no chunk with a different one, and leaves other people's files, is only tested.
-- Once an ingest or a compaction has its turn, it never waits more than 10 s for a lock.
+- If the files are intact, and the disk reports no error, a chunk reads back with just the samples
+  and edges that were stored. An index's bytes decode to the index that was saved.
+- Even from a damaged file, any edges that are read are in order, rise and fall by turns, lie inside
+  their chunk and are as many as the index says.
+- Looking up a time gives the one chunk that contains it. It finds none only outside the capture.
+- After compacting, the chunks tile the same span, and each signal has the same threshold,
+  hysteresis and count of ignored crossings. If the files are intact, each chunk holds just the
+  samples and edges that the old ones did in its span. Which chunks are merged is only tested.
+- An ingest or a compaction removes no old file until it has saved the new index, and then none that
+  the new index lists. That it overwrites no chunk with a different one, and leaves other people's
+  files alone, is only tested.
+- An ingest or a compaction may wait without limit for its turn. After that, it never waits more
+  than 10 s for a lock.
 
 **Querying**
 - If the files are intact:
-  - every clock edge in the span is judged exactly once, in order, and no others are. A query that
-    stops early judges the first ones, and leaves just those from where it says to go on, of which
-    there's at least one;
-  - each margin is the least that any data edge of the whole capture leaves, wherever the chunks
-    were cut, and a clock edge has a violation just when the data changes inside its window;
-  - the two parts of a split span judge the same clock edges as the whole, with the same margins.
+  - Every clock edge in the span is judged exactly once, in order, and no others are.
+  - A query that stops early judges the first of those. At least one is left, and the `--from` that
+    it prints takes in just the ones that are left.
+  - Each margin is measured to the nearest data edge on that side in the whole capture, wherever the
+    chunks were cut.
+  - A clock edge has a violation just when the data has an edge inside its window. A glitch that
+    hysteresis ignored isn't an edge.
+  - The two parts of a split span judge the same clock edges as the whole, with the same margins.
 - A query only stops early with `--stop-after N`, and once it has N violations. It judges no clock
-  edge later than the Nth's. If it stops early, its summary ends by saying to go on from 1 ps after
-  that, and it exits with 1. That it reads little of the rest of the span is only tested.
-- The query that's run has the signals, limits, edge, span and N of the parsed command line.
-- Each violation is printed once, in the order that it was judged, and nothing else is but the
-  summary. The summary's counts and worst margins are those of the same clock edges. How these
-  numbers are put into words is only tested.
+  edge later than that of the Nth violation. If it stops early, it says to go on from 1 ps after
+  that edge, and exits with 1. That it reads little of the rest of the span is only tested.
+- A query uses the signals, limits, edge, span and N of the parsed command line. That it opens the
+  capture that you named is only tested.
+- It prints each violation once, in the order that it was judged. Its only other standard output is
+  the summary, whose counts and worst margins cover just the clock edges that it judged.
 - A query that finishes exits with 1 if it printed a violation, with 3 if it judged no clock edge,
-  and otherwise with 0. One that fails exits with 2.
+  and otherwise with 0, even if the data has no edges. One that fails exits with 2.
 
-Each proof is about one command, and none follows a capture from one command to the next.
-There's also one join that isn't proved. The timing checks' proofs suppose some things of the edges
-that they read, and the reader of the files is proved to give just those, but the prover can't look
-through the `with` in src/check.stet that puts the two together.
+The rules for querying with intact files are proved in two halves: that the right edges are read
+from the files, and that those edges are judged rightly. The few lines in src/check.stet that pass
+the edges from one half to the other are only tested.
 
 ## What's checked as it runs
 - The index and each part of a chunk have to match their checksums as they're read. That's what
