@@ -48,3 +48,67 @@ README's first capture, and "the query" is its first query, which finds two viol
 10. **The header `time, "clk", "data"` is refused,** with "the first line has to name the time
     column, and then each signal". It isn't strict CSV, but NOTES.md says that spaces and quotes
     around a name aren't part of it, and either one alone is accepted.
+
+## 2027-01-07, again: failing system calls, the command line, other tools' CSV and older versions
+**Two bugs found.** Neither is likely, but neither gives a warning. `bus` and "the query" are as
+above.
+
+### Bugs, worst first
+1. **A query can lose violations from its output, and end as if it had printed them all.**
+   - Input: one write of the output fails, and a later one succeeds, as when a disk is full for a
+     moment. For the query, that's
+
+         strace -o /dev/null -e inject=write:error=ENOSPC:when=1 \
+           ./tracestore query bus --clock clk --data data --setup 3ns --hold 4ns > out
+
+   - Right answer: both violations, or else an error and exit 2. SPEC.md says that a query lists
+     every violation, and README.md that it prints each once, and that one that fails exits with 2.
+     It does exit with 2 if the output stays full, and so does `export` after one failed write.
+   - What it did: `out` has the summary and neither violation. Standard error is empty, and the exit
+     code is 1. With `--stop-after 1` it prints no violation, and says to continue with
+     `--from 5.001ns`, so paging skips that one, against rules 3 and 14 of NOTES.md.
+   - It happens without strace too. I ran a query with 200,000 violations under a file size limit of
+     100,000 bytes, with SIGXFSZ ignored, and lifted the limit 5 ms after it was reached. The file
+     had about 2,300 violations, the last cut in half, and then the whole summary. Again it exited
+     with 1, and gave no error.
+2. **A quoted cell with a comma in it is stored as two cells.**
+   - Input: a row that's a cell short, and has a decimal comma.
+
+         printf 'time,clk,data\n0,0,0\n10,"1,5"\n20,0,0\n' | ./tracestore ingest q - --threshold 1
+
+   - Right answer: line 3 is refused with exit 2, as `10,"1.5"` is. As CSV it has one voltage for
+     two signals, and NOTES.md says that captures are CSV, and that one bad line refuses the whole.
+   - What it did: it exited with 0, and stored 1 V for `clk` and 5 V for `data`, which gives `data`
+     two edges that were never captured. Likewise `"0,5",0` is stored as time 0 with 5 V for `clk`.
+     A row with decimal commas and all of its cells is refused, as it should be.
+
+### Tried, on the built program
+- About 6,800 runs of the six commands, each with one file or output system call made to fail, or
+  met by a signal. The capture was always the whole old one or the whole new one, and only bug 1
+  gave a wrong answer.
+- Input, output and a lock stalled for over five minutes, non-blocking pipes, signals while waiting
+  for input, and a limit of 12 open files.
+- 28 spellings of `--store`, repeated, empty and negative options, and captures named like commands
+  or like the store's own files.
+- 39 kinds of CSV, such as those with a byte-order mark, other line endings, a row of units or no
+  header. 1,120 accepted headers of odd characters went through export, ingest and query by name.
+- Every 16-bit voltage, and the midpoints between them, against Python's rounding and the export.
+- Captures stored by builds of the first version and of the one before hysteresis. Over 6 million
+  samples, the build before `--stop-after` printed the same and took about as long.
+
+### For the owner to decide
+11. **A CSV whose first column numbers the rows passes a check that it should fail.** pandas writes
+    one by default, with the header `,time,clk,data`. The row numbers are taken for seconds, and
+    `time` for a signal. `bus` written that way is accepted, and the query exits with 0. So it does
+    if `bus` is ingested without `--time-unit ns`. Should an unnamed time column be refused?
+12. **`compact` can remove every chunk of a damaged capture, and exit with 0.** Ingest `bus` as one
+    chunk, copy its `index`, ingest it again as three, and put the old `index` back, as a partial
+    restore might. `compact` has nothing to merge, so it doesn't notice that the listed chunk is
+    missing, and removes the three files that hold the samples. It and `list` then describe the
+    capture as whole. Should a change check that the listed files exist before it removes others?
+13. **Exit 2 doesn't always mean that nothing changed.** `ingest --replace > /dev/full` replaces the
+    capture, and then exits with 2 and "the disk is full". So does a failure to remove an old chunk.
+    Neither message says that the new capture was stored.
+14. **A first ingest that's interrupted leaves chunks that no command shows.** Ctrl-C after 3
+    million samples left 20 MB. `list` leaves it out, and `compact` says that there's no such
+    capture. Only a finished ingest under the same name clears it away.
