@@ -1,7 +1,7 @@
 // These tests run the real main on a simulated machine.
 import server/scenarios {
   CommandResult, check_all_or_nothing, check_concurrent, main_host, read_file_bytes, remove_file,
-  run_command, write_file,
+  run_command, start_command, write_file,
 }
 import ./model { ChunkSize, Offset, Question, StopAfter }
 
@@ -406,6 +406,23 @@ test "one judged clock edge passes, even with steady data and a window off the c
 
       """
     expect run_command("{query_bus} --setup 1h --hold 1h") == CommandResult { stdout }
+  })
+}
+
+test "a query whose output was lost says why, and exits with 2" with scenarios {
+  with_bus(() => {
+    Stdout.flush.answer_next(:failed(:full))
+    result = run_command("{query_bus} --setup 3ns --hold 4ns {each("", "--stop-after 1")}")
+    expect result.exit_code == 2
+    expect result.stderr == "tracestore: \"standard output\": the disk is full\n"
+  })
+}
+
+test "a closed pipe ends a query quietly, with or without violations" with scenarios {
+  with_bus(() => {
+    query = start_command("{query_bus} {each("--setup 3ns --hold 4ns", "--setup 0 --hold 0")}")
+    query.close_output()
+    expect query.wait_for_exit(1s) == 141 and query.stderr() == ""
   })
 }
 
