@@ -274,6 +274,22 @@ fn run(options: Options) -> u8 {
     run_query(name: name, options: asked) returned result
   }
 
+  // Buffered output can be lost without a word, and only a flush tells. So a command only succeeds
+  // once a flush has found all of it written.
+  claim if succeeds {
+    after Console.print(_) returned _ { Stdout.flush returned :done }
+  }
+
+  claim if succeeds {
+    after Stdout.write(_) returned _ { Stdout.flush returned :done }
+  }
+
+  // Once the buffer has lost something it writes no more, so only a write that went around it could
+  // leave a hole.
+  claim before Stdout.write_unbuffered(_, _) {
+    Console.print never called and Stdout.write never called
+  }
+
   folder: Path = options.store?.path() else "traces"
   match options.command {
     :ingest(name, file, ingest_options) => run_ingest(folder, name, file.path(), ingest_options)
