@@ -35,6 +35,8 @@
     it, in the same order and with the same margins.
 15. A query that stops early always says so, and exits with 1.
 16. A query without `--stop-after` judges its whole span, and the option costs it no time.
+17. A query that exits with 0, 1 or 3 has written its whole answer. If a write fails, it says why and
+    exits with 2, and what did arrive is a beginning of the whole answer, with no hole in it.
 
 ## Other rules
 - A signal is high at its threshold and above. A sample that only touches the threshold from below
@@ -79,5 +81,6 @@
 - An ingest or a compaction waits, for however long it takes, for another of the same capture.
 - A command only notices damage in the parts that it reads. A query that meets some may have printed
   violations already, and prints no summary. `ingest --replace` mends a damaged capture.
+- A closed pipe ends a query quietly, by SIGPIPE, whether or not it has violations to print.
 - `list` gives an error for each name in the store that it can't read, lists the other captures, and
   exits with 2.

@@ -21,7 +21,8 @@ The query prints each violation, at its clock edge's time, and then a summary:
 A margin is how much longer the data was steady than the limit asks, so a negative one is a
 violation. A query exits with 1 if it finds one, and with 0 if it judged at least one clock edge and
 found none. If it judged no clock edge, as with a wrong threshold or span, it says so on standard
-error and exits with 3. A command that's refused, or that meets a damaged file, exits with 2.
+error and exits with 3. A command that's refused, that meets a damaged file or that can't write all
+of its output exits with 2. A query's output may then stop anywhere, even in the middle of a line.
 
     ./tracestore query bus --clock clk --data data --setup 3ns --hold 4ns --edge both --from 10ns --to 40ns
     ./tracestore chunks bus --at 25ns     # the chunk that contains a time, or without --at, all of them
@@ -146,6 +147,8 @@ These limits apply to all of the proofs:
   the summary, whose counts and worst margins cover just the clock edges that it judged.
 - A query that finishes exits with 1 if it printed a violation, with 3 if it judged no clock edge,
   and otherwise with 0, even if the data has no edges. One that fails exits with 2.
+- It only finishes once Stet's runtime has reported all of its output written. That the output has
+  no hole after a failed write is only tested.
 
 The rules for querying with intact files are proved in two halves: that the right edges are read
 from the files, and that those edges are judged rightly. The few lines in src/check.stet that pass
@@ -170,6 +173,8 @@ the edges from one half to the other are only tested.
 - A CSV that's refused for its count or its names leaves the stored capture as it was.
 - A capture that the first version stored is still read, queried and compacted.
 - A damaged file gives the right answer or an error, and hides no other capture from `list`.
+- If any one write of a query's output fails, it says why and exits with 2, and just what came
+  before that write has arrived. A closed pipe ends it quietly.
 - An export that's stalled in a pipe still gives the whole old capture, and doesn't hang a change.
 - After a kill, a power loss or a disk failure, a capture is the old one or the new one, and two
   commands at once act as if one ran after the other.

@@ -152,15 +152,15 @@ fn run_query(folder: Path, name: Name, options: Query) -> u8 {
     }
   }
 
-  claim never uses Stdout except [Console.print, io.write_stdout]
+  claim never uses Stdout except [Console.print, io.with_stdout]
 
   // The violations, the summary and the exit code all come from one answer to what was asked.
   claim if succeeds {
     any check.print_violations(_, index, query) returned summary {
       is_asked(query, options, index)
         and check.printed() == check.lines_for(summary.verdicts)
-        and io.write_stdout.calls.size == 1
-        and (any io.write_stdout(text) returned _ { text == report.summary(summary).bytes })
+        and Stdout.write.calls.size == 1
+        and (any Stdout.write(text) returned _ { text == report.summary(summary).bytes })
         and result == if summary.verdicts.size == 0 { 3 } else { Int(summary.has_violations()) }
     }
   }
@@ -183,7 +183,9 @@ fn run_query(folder: Path, name: Name, options: Query) -> u8 {
     }
 
     summary = check.print_violations(capture, index, query)
-    io.write_stdout(report.summary(summary))
+
+    // This shares the violations' buffer, so it fails and prints nothing if any of them was lost.
+    io.with_stdout(print => print(report.summary(summary)))
     if summary.has_violations() { exit_code = 1 }
     if summary.clock_edges == 0 {
       exit_code = io.report(3, "tracestore: no clock edge was judged")
