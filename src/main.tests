@@ -82,6 +82,21 @@ test "a bad capture is refused, and isn't stored" with scenarios {
   })
 }
 
+const row_numbers =
+  "line 1: the first column has no name, so it may be row numbers, and not the time"
+
+test "a CSV whose rows are numbered is refused, even with --replace" with scenarios {
+  input = each(
+    ",time,clk,data\n0,0,0,0\n1,10,2,4\n2,20,0,4\n3,30,2,0\n4,40,0,0\n5,50,2,0\n",
+    "\u{feff}\"\",\"time\",\"clk\",\"data\"\n\"0\",0,0,0\n\"1\",10,2,4\n\"2\",20,0,4\n",
+  )
+  with_bus(() => {
+    command = "ingest {each("new", "bus", "bus --replace")} - --time-unit ns --threshold 1"
+    expect run_command(command, input: input) == refusal(row_numbers)
+    expect run_command("list").stdout == bus_listing
+  })
+}
+
 test "each signal needs a threshold, and each threshold a signal" with scenarios {
   with_tool(() => {
     expect run_command("ingest a bus.csv --threshold clk=1")
