@@ -9,6 +9,28 @@ test "a header is refused unless each signal has a name of its own" {
   expect parse_header("time,clk,clk") fails Problem.repeated_name
 }
 
+// The ways to write a cell of the header that has this text.
+fn spellings(text: Str) -> List<Text> {
+  var cells: List<Text> = ["\"{text.replace("\"", "\"\"")}\""]
+  if not text.has('"') and not text.has(',') { cells.push(text) }
+  cells
+}
+
+const not_names: List<Text> = ["", " ", "\t", "\u{a0}", "\u{feff}", "\""]
+
+test "the first column is taken for the time just when it has a name" {
+  (before, after) = (not_names[each(0..not_names.size)], not_names[each(0..not_names.size)])
+  name = each("", "t", "index", "#", ",", "µ")
+  for cell in spellings("{before}{name}{after}") {
+    header = "{cell},time,clk"
+    if name.is_empty() {
+      expect parse_header(header) fails _
+    } else {
+      expect parse_header(header) == ["time", "clk"]
+    }
+  }
+}
+
 test "a row has a time and a voltage for each signal" {
   var rows = RowReader(2, :ns)
   expect rows.read(`-1.5, 0.25,"-2"`) == -1_500
