@@ -68,6 +68,8 @@
 - An ingest reports a bad line ahead of a wrong count for `--samples`, and that ahead of a need for
   `--replace`. An empty input has a count of 0. Without `--replace`, a damaged index comes first.
 - A capture's name has only ASCII letters, digits, `_`, `-` and dots, and doesn't start with a dot.
+- The first column has no name if its cell holds only spaces of any kind, double quotes and
+  byte-order marks. A number there means that the header is missing, which is refused too.
 - Spaces and CSV quotes around a signal's name aren't part of it, so changing them is no renaming.
 - A voltage of -0 keeps its sign, so it isn't the same sample as 0.
 - A capture's folder can't be a link that leads out of the store, though the store can be a link.

@@ -33,6 +33,8 @@ of its output exits with 2. A query's output may then stop anywhere, even in the
 - The store is the folder `traces`, or the one that `--store` names. Each capture has a folder in
   it. Every command has a `--help`.
 - A span includes `--from` but not `--to`. Times take the units ps, ns, us, ms, s, m and h.
+- **A first column with any name is taken for the time,** even `index` or `row`. One with no name,
+  as in `,time,clk,data`, may be row numbers, so it's refused, even with `--replace`.
 - The time column is in seconds unless `--time-unit` says otherwise. `-` reads standard input.
 - `--threshold clk=0.9` gives one signal a threshold of its own.
 - Times are kept to the picosecond, up to 46 days either side of 0. Voltages, thresholds and

@@ -7,6 +7,7 @@ import waveform/volts { Voltage }
 
 pub table Problem  | message: LogLine {
   bad_header       | "the first line has to name the time column, and then each signal"
+  unnamed_time     | "the first column has no name, so it may be row numbers, and not the time"
   bad_name         | "a signal's name can't be empty, or have a control character"
   repeated_name    | "two signals have the same name"
   wrong_cell_count | "a row needs a time, and one voltage for each signal"
@@ -23,6 +24,7 @@ pub fn parse_header(line: [u8]) -> List<Text> {
 
   // A number here means that the header is missing, and this is the first sample.
   if cells.size < 2 or cells[0].trim().to_float() is not none { fail Problem.bad_header }
+  if cells[0].replace("\"", "").is_blank() { fail Problem.unnamed_time }
 
   names = cells[1..].map(cell => Text(cell.trim()))
   for name in names {

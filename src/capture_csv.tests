@@ -1,6 +1,5 @@
 test "the header names the signals" {
   expect parse_header(`"Time (s)", clk ,"D0, probe"`) == ["clk", "D0, probe"]
-  expect parse_header(",clk") == ["clk"]
 }
 
 test "a header is refused unless each signal has a name of its own" {
@@ -24,7 +23,7 @@ test "the first column is taken for the time just when it has a name" {
   for cell in spellings("{before}{name}{after}") {
     header = "{cell},time,clk"
     if name.is_empty() {
-      expect parse_header(header) fails _
+      expect parse_header(header) fails Problem.unnamed_time
     } else {
       expect parse_header(header) == ["time", "clk"]
     }
