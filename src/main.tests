@@ -995,6 +995,26 @@ test "a missing chunk is an error" with scenarios {
   })
 }
 
+fn missing_chunk(path: Str) -> CommandResult { refusal("\"{path}\" is missing") }
+
+test "compacting under an old index removes nothing, so the right index still mends the capture"
+    with scenarios {
+  with_tool(() => {
+    expect run_command("ingest bus bus.csv --threshold 1").exit_code == 0
+    old_chunk = path_of_chunk("0")
+    old_index = read_file_bytes("traces/bus/index") else panic("it was just saved")
+    expect run_command(ingest_bus).exit_code == 0
+    right_index = read_file_bytes("traces/bus/index") else panic("it was just saved")
+    before = whole_state().map(command => run_command(command))
+
+    write_file("traces/bus/index", old_index)
+    expect run_command("compact bus") == missing_chunk(old_chunk)
+
+    write_file("traces/bus/index", right_index)
+    expect whole_state().map(command => run_command(command)) == before
+  })
+}
+
 test "a query that stops meets damage only as far as the next clock edge" with scenarios {
   with_bus(() => {
     command = "{query_bus} --setup 3ns --hold 0 --stop-after 1"
