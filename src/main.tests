@@ -1015,6 +1015,50 @@ test "compacting under an old index removes nothing, so the right index still me
   })
 }
 
+// Every file and folder in the store, with when it was last written and what it holds.
+fn everything_stored() -> List<(Text, io.Stat, List<u8>?)> {
+  entries = main_host().run_function(() => {
+    io.walk("traces", _ => true).map(entry => (entry.name, entry.stat))
+  })
+
+  entries.map(((name, stat)) => (name, stat, read_file_bytes("traces/{name}")))
+}
+
+// Checks that compacting names this chunk and changes nothing, and that an ingest then mends it.
+fn expect_no_compaction_without(path: Str) {
+  before = everything_stored()
+
+  // These merge none of the chunks, the first two, and all three.
+  for limit in [1, 4, 6] {
+    expect run_command("compact bus --chunk-samples {limit}") == missing_chunk(path)
+    expect everything_stored() == before
+  }
+
+  expect run_command(ingest_bus) == CommandResult { stdout: bus_listing }
+  expect run_command("compact bus").exit_code == 0
+}
+
+test "whichever chunks are missing, compacting names one and changes nothing" with scenarios {
+  with_bus(() => {
+    lost = ["0", "20ns", "40ns"].filter(_ => each(false, true)).map(time => path_of_chunk(time))
+    first = lost.first() else return
+    for path in lost { remove_file(path) }
+    if each(false, true) {
+      write_file("traces/bus/chunks/t5ps-0123456789abcdef.chunk", "unlisted")
+    }
+
+    expect_no_compaction_without(first)
+  })
+}
+
+test "if the whole folder of chunks is missing, compacting doesn't even make that" with scenarios {
+  with_bus(() => {
+    first = path_of_chunk("0")
+    main_host().run_function(() => io.remove_tree("traces/bus/chunks"))
+    expect_no_compaction_without(first)
+  })
+}
+
 test "a query that stops meets damage only as far as the next clock edge" with scenarios {
   with_bus(() => {
     command = "{query_bus} --setup 3ns --hold 0 --stop-after 1"
