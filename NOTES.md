@@ -37,6 +37,8 @@
 16. A query without `--stop-after` judges its whole span, and the option costs it no time.
 17. A query that exits with 0, 1 or 3 has written its whole answer. If a write fails, it says why and
     exits with 2, and what did arrive is a beginning of the whole answer, with no hole in it.
+18. A compaction that finds a listed chunk missing leaves every file as it was, whether or not it had
+    anything to merge.
 
 ## Other rules
 - A signal is high at its threshold and above. A sample that only touches the threshold from below
@@ -76,6 +78,8 @@
 - An ingest or a compaction that succeeds clears away the files that a killed one left, unless the
   capture is being read. It leaves any file in the capture's folder that isn't named as the
   program's own are.
+- A compaction names the first listed chunk that's missing. One whose name leads to a folder or a
+  link counts as missing. It doesn't read a chunk that it doesn't merge.
 - Compacting only merges chunks. To make them smaller, ingest the capture again.
 - Reading goes on during an ingest or a compaction, and sees the old capture. That change then waits
   up to 5 s for the capture to have no readers, so that it can remove the old chunks. If it still

@@ -43,6 +43,8 @@ of its output exits with 2. A query's output may then stop anywhere, even in the
 - Ingesting a capture again is allowed, as to change a threshold, the hysteresis or the chunk size.
   It needs the same samples and exactly the same signal names, in the same order, or else
   `--replace`. The time column's name doesn't count.
+- If a chunk that the index lists is missing, as after a partial restore, `compact` names it, changes
+  nothing and exits with 2. Put the right files back, or ingest the capture again.
 - `ingest --samples N` refuses a CSV that has more or fewer than N samples, even with `--replace`,
   and changes no capture. The header and blank lines don't count. A CSV has no end mark, so without
   `--samples` one that was cut short may be accepted. Even with it, a cut inside the very last
@@ -124,6 +126,8 @@ These limits apply to all of the proofs:
 - After compacting, the chunks tile the same span, and each signal has the same threshold,
   hysteresis and count of ignored crossings. If the files are intact, each chunk holds just the
   samples and edges that the old ones did in its span. Which chunks are merged is only tested.
+- A compaction makes, saves and removes nothing in a capture's folder until it has read the index,
+  and found a file for each chunk that it lists. Its message for a missing one is only tested.
 - An ingest or a compaction removes no old file until it has saved the new index, and then none that
   the new index lists. That it overwrites no chunk with a different one, and leaves other people's
   files alone, is only tested.

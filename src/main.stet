@@ -106,7 +106,7 @@ fn run_ingest(folder: Path, name: Name, file: Path?, options: Ingest) {
     expected_samples: options.samples,
   }
 
-  index = store.change(folder, name, capture => {
+  index = store.change(folder, name, :new_samples, capture => {
     protected = if options.replace { none } else { stored_index(capture) }
     built = ingest.save_chunks(capture, io.reader_or_stdin(file), settings)
     if protected is some(stored) { check_same_capture(name, stored, built) }
@@ -217,8 +217,13 @@ fn run_compact(folder: Path, name: Name, options: Compact) {
     }
   }
 
+  // Nothing in the capture's folder is made, saved or removed while a listed chunk may be missing.
+  claim before io.Folder.make_folders(_, _, _, _) { store.found_listed_chunks() }
+  claim before io.Folder.save(_, _, _) { store.found_listed_chunks() }
+  claim before io.Folder.remove(_, _) { store.found_listed_chunks() }
+
   store.check_exists(folder, name)
-  index = store.change(folder, name, capture => {
+  index = store.change(folder, name, :stored_chunks, capture => {
     compacting.compact(capture, capture.index(), options.chunk_samples)
   })
 

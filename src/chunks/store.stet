@@ -24,13 +24,14 @@ pub fn is_name(text: Str) -> Bool {
 pub type Name = Text
   where is_name(it), "can only have letters, digits, _, - and dots, and can't start with a dot"
 
-pub type Problem = no_capture(Text) | damaged(path: Text)
+pub type Problem = no_capture(Text) | damaged(path: Text) | missing(path: Text)
 
 Problem is Shown {
   fn text(self) -> LogLine {
     match self {
       :no_capture(name) => "the store has no capture named {name}"
       :damaged(path) => "{path} is damaged"
+      :missing(path) => "{path} is missing"
     }
   }
 }
@@ -67,9 +68,17 @@ pub fn read<E>(store: Path, name: Name, use: fn(Capture, Index) fails E) {
   use(capture, capture.index())
 }
 
+// What a change makes its chunks from.
+pub type Source = new_samples | stored_chunks
+
 // Makes or changes a capture, all or nothing. `build` saves any new chunks, and returns the index
 // that is to replace the old one.
-pub fn change<E>(store: Path, name: Name, build: fn(Capture) -> Index fails E) -> Index {
+pub fn change<E>(
+  store: Path,
+  name: Name,
+  source: Source,
+  build: fn(Capture) -> Index fails E,
+) -> Index {
   // The index is saved once, and it's the one that's returned.
   claim if succeeds { save_index(index: result) returned _ }
   claim save_index.calls.size <= 1
@@ -101,6 +110,7 @@ pub fn change<E>(store: Path, name: Name, build: fn(Capture) -> Index fails E) -
   io.make_folders(store)
   folder = io.Folder.open_or_create("{store}/{name}")
   _changing = folder.lock()
+  if source == :stored_chunks { check_chunks(name, folder) }
   folder.make_folders(chunks_name)
   capture = Capture.of(name, folder)
 
@@ -117,6 +127,35 @@ pub fn change<E>(store: Path, name: Name, build: fn(Capture) -> Index fails E) -
   unused = capture.files_other_than(Set.of(index.chunks.map(encoding.file_name)))
   if not unused.is_empty() { capture.remove_unless_being_read(unused) }
   index
+}
+
+// If a listed chunk is missing, the index may be an old one, and the files that it doesn't list may
+// be the only copy of the samples.
+fn check_chunks(name: Str, folder: io.Folder) {
+  claim if succeeds { found_listed_chunks() }
+
+  index = read_index(name, folder)
+  for at, entry in index.chunks {
+    invariant every earlier in 0..at { found_chunk(folder.name, index.chunks[earlier]) }
+
+    path = path_of(entry)
+    if folder.stat(path)?.kind != :file { fail Problem.missing(folder.name_of(path)) }
+  }
+}
+
+fn path_of(entry: Entry) -> Text { "{chunks_name}/{encoding.file_name(entry)}" }
+
+// An index has been read, and each chunk that it lists was then a file in that capture's folder.
+pub spec fn found_listed_chunks() -> Bool {
+  any read_index(_, folder) returned index {
+    every entry in index.chunks { found_chunk(folder.name, entry) }
+  }
+}
+
+spec fn found_chunk(folder_name: Str, entry: Entry) -> Bool {
+  any io.Folder.stat(folder, path) returned found {
+    folder.name == folder_name and path == path_of(entry) and found?.kind == :file
+  }
 }
 
 fn files_so_far(capture: Capture) -> Set<Text> {
@@ -169,12 +208,14 @@ fn Capture.remove_files(self, names: [Text]) {
   @chunks.sync()
 }
 
-pub fn Capture.index(self) -> Index {
-  contents = @folder.read(index_name) catch io.Error { reason: :missing, .. } {
-    fail Problem.no_capture(@name)
+pub fn Capture.index(self) -> Index { read_index(@name, @folder) }
+
+fn read_index(name: Str, folder: io.Folder) -> Index {
+  contents = folder.read(index_name) catch io.Error { reason: :missing, .. } {
+    fail Problem.no_capture(name)
   }
 
-  index_file.decode(contents) else fail Problem.damaged(@folder.name_of(index_name))
+  index_file.decode(contents) else fail Problem.damaged(folder.name_of(index_name))
 }
 
 // A proof can't know what a disk does, so the claims on reading suppose this: that every read of
