@@ -97,6 +97,33 @@ test "a CSV whose rows are numbered is refused, even with --replace" with scenar
   })
 }
 
+test "a row whose quotes aren't around one number is refused, by its line number" with scenarios {
+  (input, line) = each(
+    ("time,clk,data\n0,0,0\n10,\"1,5\"\n20,0,0\n", 3),
+    ("time,clk,data\n\"0,5\",0\n", 2),
+    ("time,clk,data\n0,0,0\n10,\"1.5,2\n", 3),
+    ("time,clk,data\n\"0\",\"0\",\"0\"\n\"10\",\"2\",\"4\"\n\"20\",\"0\",\"4", 4),
+  )
+  with_bus(() => {
+    expect run_command("ingest bus - --time-unit ns --threshold 1 --replace", input: input)
+      == refusal("line {line}: quotes have to be one pair around one number, with no comma inside")
+    expect run_command("list").stdout == bus_listing
+  })
+}
+
+test "quotes, spaces and tabs around a row's numbers change no sample" with scenarios {
+  with_tool(() => {
+    command = "ingest bus - --time-unit ns --threshold 1"
+    bare =
+      run_command(command, input: "time,clk,data\n0,0,0\n10,2,4\n20,0,4\n30,2,0\n40,0,0\n50,2,0")
+    expect bare.exit_code == 0
+
+    // Without --replace, only the same samples are accepted.
+    rows = "\"0\",\"0\",\"0\"\n \"10\" , \" 2 \",\t\"4\"\n20,0,\"4\" \n30,2,0\n40,0,0\n50,2,\"0\""
+    expect run_command(command, input: "time,clk,data\n{rows}") == bare
+  })
+}
+
 test "each signal needs a threshold, and each threshold a signal" with scenarios {
   with_tool(() => {
     expect run_command("ingest a bus.csv --threshold clk=1")
