@@ -48,3 +48,48 @@ test "times have to go up, after they're rounded" {
   expect rows.read("5,0") == 5
   expect rows.read(each("4,0", "5,0", "5.4,0")) fails Problem.time_not_later
 }
+
+// Where a reader is in a cell. `spaced` is after a quoted number, and before its closing quote.
+type Place = start | bare | opened | quoted | spaced | done
+
+// A slow reader of a row whose only digit is 1. Returns each cell's digits, or none unless each is
+// one number, bare or inside one pair of quotes.
+fn digits_in(row: Str) -> List<Text>? {
+  var cells: List<Text> = [""], place = Place.start
+  for c in "{row},".chars {
+    place = match (place, c) {
+      (:start | :opened | :spaced | :done, ' ' | '\t') => place
+      (:start, '"') => :opened
+      (:start | :bare, '1') => :bare
+      (:opened | :quoted, '1') => :quoted
+      (:quoted, ' ' | '\t') => :spaced
+      (:bare, ' ' | '\t') | (:quoted | :spaced, '"') => :done
+      (:bare | :done, ',') => :start
+      else => return none
+    }
+
+    if c == '1' { cells[cells.size - 1].push('1') }
+    if c == ',' { cells.push("") }
+  }
+
+  cells[..cells.size - 1]
+}
+
+// Every text of up to `size` of these pieces.
+fn texts_of(pieces: [Text], size: Int) -> List<Text> {
+  if size == 0 { return [""] }
+  [Text("")] + texts_of(pieces, size - 1).flat_map(rest => pieces.map(piece => piece + rest))
+}
+
+test "a row is read just when each cell is one number, bare or inside one pair of quotes" {
+  signal_count = each(1, 2)
+  for row in texts_of(["1", ",", "\"", " ", "\t"], 7) {
+    var rows = RowReader(signal_count, :ps)
+    if digits_in(row) is some(cells) and cells.size == 1 + signal_count {
+      expect rows.read(row) == cells[0].to_int()
+      expect rows.voltages == cells[1..].filter_map(cell => volts.parse(cell))
+    } else {
+      expect rows.read(row) fails _
+    }
+  }
+}
