@@ -35,6 +35,8 @@ of its output exits with 2. A query's output may then stop anywhere, even in the
 - A span includes `--from` but not `--to`. Times take the units ps, ns, us, ms, s, m and h.
 - **A first column with any name is taken for the time,** even `index` or `row`. One with no name,
   as in `,time,clk,data`, may be row numbers, so it's refused, even with `--replace`.
+- A cell in a row is one number, bare or inside one pair of double quotes. Spaces and tabs may
+  surround the number and the quotes. Any other quote, or a comma inside quotes, is a bad line.
 - The time column is in seconds unless `--time-unit` says otherwise. `-` reads standard input.
 - `--threshold clk=0.9` gives one signal a threshold of its own.
 - Times are kept to the picosecond, up to 46 days either side of 0. Voltages, thresholds and

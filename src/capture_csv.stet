@@ -11,6 +11,7 @@ pub table Problem  | message: LogLine {
   bad_name         | "a signal's name can't be empty, or have a control character"
   repeated_name    | "two signals have the same name"
   wrong_cell_count | "a row needs a time, and one voltage for each signal"
+  bad_quotes       | "quotes have to be one pair around one number, with no comma inside"
   bad_time         | "the time has to be a number, less than 4,000,000 s from 0"
   time_not_later   | "the time has to be at least 1 ps later than the one before"
   bad_voltage      | "a voltage has to be a number from -65,504 to 65,504"
@@ -50,8 +51,25 @@ pub fn RowReader.new(signal_count: Size, unit: Unit) -> RowReader {
   RowReader { unit, voltages: List.filled(signal_count, Voltage(0)) }
 }
 
-// Numbers have no commas or quotes of their own, so rows don't need a full CSV parser.
-const padding = ascii_set(" \t\"")
+// This runs for every cell, and is quicker than `trim_chars`.
+inline fn unpadded(text: [u8]) -> [u8] {
+  var start = 0, end = text.size
+  while start < end and text[start] is ' ' | '\t' { start += 1 }
+  while start < end and text[end - 1] is ' ' | '\t' { end -= 1 }
+  text[start..end]
+}
+
+// Takes off the padding, and one pair of quotes. Numbers have no commas or quotes of their own, so
+// rows don't need a full CSV parser: cutting at a comma inside quotes leaves a quote with no pair,
+// which stays in the result, and isn't a number.
+inline fn number_in(cell: [u8]) -> [u8] {
+  text = unpadded(cell)
+  if text is ['"', .., '"'] { unpadded(text[1..text.size - 1]) } else { text }
+}
+
+fn problem_with(cell: [u8], otherwise: Problem) -> Problem {
+  if number_in(cell).has('"') { :bad_quotes } else { otherwise }
+}
 
 // Returns the row's time, and leaves the rest of it in `voltages`.
 pub fn RowReader.read(edit self, line: [u8]) -> SampleTime {
@@ -62,13 +80,13 @@ pub fn RowReader.read(edit self, line: [u8]) -> SampleTime {
   }
 
   var (cell, rest) = line.cut(',')
-  rounded = times.parse_number(cell.trim_chars(padding), @unit) else fail Problem.bad_time
+  rounded = times.parse_number(number_in(cell), @unit) else fail problem_with(cell, :bad_time)
   time = SampleTime.of(rounded.time) else fail Problem.bad_time
   if @latest_time is some(latest) and time <= latest { fail Problem.time_not_later }
 
   for edit voltage in @voltages {
     (cell, rest) = (rest else fail Problem.wrong_cell_count).cut(',')
-    voltage = volts.parse(cell.trim_chars(padding)) else fail Problem.bad_voltage
+    voltage = volts.parse(number_in(cell)) else fail problem_with(cell, :bad_voltage)
   }
 
   if rest is not none { fail Problem.wrong_cell_count }
