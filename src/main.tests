@@ -97,6 +97,32 @@ test "a CSV whose rows are numbered is refused, even with --replace" with scenar
   })
 }
 
+test "a header may have spaces on either side of its quotes" with scenarios {
+  with_bus(() => {
+    spaced = bus_csv.replace("time,clk,data", `time, "clk" , "data" `)
+    expect run_command("ingest bus - --threshold 1 --chunk-samples 2", input: spaced)
+      == CommandResult { stdout: bus_listing }
+
+    input = ` "time" , "a,b" , "say ""hi"""` + "\n0,0,0\n10,2,0\n"
+    stdout = """
+      odd: 2 samples in 1 chunk, from 0ps to 10.001ns
+        a,b: 1 edge at 1 V
+        say "hi": 0 edges at 1 V
+
+      """
+    expect run_command("ingest odd - --time-unit ns --threshold 1", input: input)
+      == CommandResult { stdout }
+  })
+}
+
+test "a header in Latin-1 is refused for not being UTF-8" with scenarios {
+  with_tool(() => {
+    input = concat(["time (", [u8(0xb5)], "s),clk\n0,0\n"])
+    expect run_command("ingest a - --threshold 1", input: input)
+      == refusal("line 1: the header isn't UTF-8")
+  })
+}
+
 test "a row whose quotes aren't around one number is refused, by its line number" with scenarios {
   (input, line) = each(
     ("time,clk,data\n0,0,0\n10,\"1,5\"\n20,0,0\n", 3),
