@@ -10,7 +10,8 @@ test "a header is refused unless each signal has a name of its own" {
 
 // The ways to write a cell of the header that has this text.
 fn spellings(text: Str) -> List<Text> {
-  var cells: List<Text> = ["\"{text.replace("\"", "\"\"")}\""]
+  quoted = "\"{text.replace("\"", "\"\"")}\""
+  var cells: List<Text> = [quoted, " {quoted}", "{quoted} ", "\t {quoted} \t"]
   if not text.has('"') and not text.has(',') { cells.push(text) }
   cells
 }
@@ -27,6 +28,39 @@ test "the first column is taken for the time just when it has a name" {
     } else {
       expect parse_header(header) == ["time", "clk"]
     }
+  }
+}
+
+test "a signal has the same name however its cell is written" {
+  for text in texts_of(["a", ",", "\"", " "], 4).filter(text => not text.is_blank()) {
+    for cell in spellings(text) {
+      expect parse_header("time,{cell},z") == [text.trim(), "z"]
+      expect parse_header("time,z,{cell}") == ["z", text.trim()]
+    }
+  }
+}
+
+// It's empty if the header is accepted.
+fn reason_against(header: [u8]) -> Text {
+  _ = parse_header(header) catch e { return "{e.message}" }
+  ""
+}
+
+test "a header that one stray byte spoils is refused for that byte" {
+  (header, byte) = (`time,"clk",data`, u8(each(0..256)))
+  if byte == '\n' { return }  // That would end the line.
+
+  reason = match byte {
+    0x80..=0xff => "UTF-8"
+    '"' => "quote"
+    '\r' => "carriage return"
+    else => ""
+  }
+
+  expect reason_against(concat([header, [byte]])).contains(reason)
+  for at in 0..=header.size {
+    expect reason_against(concat([header[..at], [byte], header[at..]]))
+      != "{Problem.bad_header.message}"
   }
 }
 
