@@ -73,6 +73,8 @@
 - The first column has no name if its cell holds only spaces of any kind, double quotes and
   byte-order marks. A number there means that the header is missing, which is refused too.
 - Spaces and CSV quotes around a signal's name aren't part of it, so changing them is no renaming.
+  Spaces and tabs may stand on either side of the quotes.
+- A header has to be UTF-8. If it isn't, or has a stray quote or carriage return, the message says so.
 - A voltage of -0 keeps its sign, so it isn't the same sample as 0.
 - A capture's folder can't be a link that leads out of the store, though the store can be a link.
 - An ingest or a compaction that succeeds clears away the files that a killed one left, unless the

@@ -6,6 +6,9 @@ import waveform/times { Unit }
 import waveform/volts { Voltage }
 
 pub table Problem  | message: LogLine {
+  not_utf8         | "the header isn't UTF-8"
+  misquoted_name   | "quotes have to be one pair around a whole name, with any inside it doubled"
+  stray_return     | "the header has a carriage return that no line feed follows"
   bad_header       | "the first line has to name the time column, and then each signal"
   unnamed_time     | "the first column has no name, so it may be row numbers, and not the time"
   bad_name         | "a signal's name can't be empty, or have a control character"
@@ -19,8 +22,12 @@ pub table Problem  | message: LogLine {
 
 // Returns the names of the signals.
 pub fn parse_header(line: [u8]) -> List<Text> {
-  text = line.utf8() else fail Problem.bad_header
-  rows = csv.rows(text, ',') catch _ { fail Problem.bad_header }
+  text = line.utf8() else fail Problem.not_utf8
+  strict = csv.repair(text, ',', csv.Leniency { trim_around_quotes: true })
+  rows = csv.rows(strict, ',') catch e {
+    fail if e.kind == :bare_cr { Problem.stray_return } else { Problem.misquoted_name }
+  }
+
   [cells] = rows else fail Problem.bad_header
 
   // A number here means that the header is missing, and this is the first sample.

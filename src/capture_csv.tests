@@ -3,7 +3,8 @@ test "the header names the signals" {
 }
 
 test "a header is refused unless each signal has a name of its own" {
-  expect parse_header(each("", "time", "0,0,3.3", `time,"clk`)) fails Problem.bad_header
+  expect parse_header(each("", "time", "0,0,3.3")) fails Problem.bad_header
+  expect parse_header(each(`time,"clk`, `time, "clk`, `time,"a" "b"`)) fails Problem.misquoted_name
   expect parse_header(each("time,clk,", "time,a\u{1b}b")) fails Problem.bad_name
   expect parse_header("time,clk,clk") fails Problem.repeated_name
 }
