@@ -1,11 +1,7 @@
 # Notes
 
 ## Open questions
-- **Is it all right that `--stop-after N` can print up to three more than N violations?** The Nth
-  can share its picosecond with others: a clock edge can violate both setup and hold, and with
-  `--edge both` two clock edges can have the same time. Going on from 1 ps later would never show
-  those, against rules 3 and 4. So the query finishes that picosecond before it stops. Printing
-  exactly N would need a way to go on from the middle of one.
+None.
 
 ## Rules that must always hold
 1. A capture's chunks tile it: no moment is in two chunks, and none falls between two.
@@ -39,6 +35,8 @@
     exits with 2, and what did arrive is a beginning of the whole answer, with no hole in it.
 18. A compaction that finds a listed chunk missing leaves every file as it was, whether or not it had
     anything to merge.
+19. `--stop-after N` finishes the picosecond of the Nth violation, so it may print up to three more
+    than N, and never more than that.
 
 ## Other rules
 - A signal is high at its threshold and above. A sample that only touches the threshold from below

@@ -175,7 +175,8 @@ the edges from one half to the other are only tested.
 - Whole ingests, compactions, exports and queries are compared with a plain model that knows nothing
   of chunks, on two to four signals with their own thresholds and hysteresis, and any two as clock
   and data.
-- Going on from each printed `--from` gives all of a span's violations, once each and in order.
+- Going on from each printed `--from` gives all of a span's violations, once each and in order. No
+  query prints more than three beyond its `--stop-after`.
 - Ingesting a capture again, or its export, gives identical chunks. Its export needs no `--replace`,
   whatever its signals are called.
 - A CSV that's refused for its count or its names leaves the stored capture as it was.
