@@ -107,6 +107,9 @@ pub fn save_chunks(capture: Capture, take input: io.Reader, settings: Settings) 
 
   claim never uses encoding.encode except [Capture.save_chunk]
 
+  // With this, a caller's claims about the stored index are proved without going through the loop.
+  claim store.save_index never called and Capture.index never called
+
   header = input.read_line() else {
     check_count(settings.expected_samples, 0)
     fail Problem.no_samples
