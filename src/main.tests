@@ -1,4 +1,5 @@
 // These tests run the real main on a simulated machine.
+import file_details
 import server/scenarios {
   CommandResult, check_all_or_nothing, check_concurrent, main_host, read_file_bytes, remove_file,
   run_command, start_command, write_file,
@@ -1101,6 +1102,21 @@ test "whichever chunks are missing, compacting names one and changes nothing" wi
     }
 
     expect_no_compaction_without(first)
+  })
+}
+
+test "a folder or a dead link in a chunk's place doesn't count as that chunk" with scenarios {
+  with_bus(() => {
+    path = path_of_chunk("40ns")
+    remove_file(path)
+    if each(true, false) {
+      write_file("{path}/notes.txt", "x")
+    } else {
+      name = path.trim_prefix("traces/bus/chunks/")
+      main_host().run_function(() => file_details.make_symlink("gone", "traces/bus/chunks/{name}"))
+    }
+
+    expect run_command("compact bus --chunk-samples 4") == missing_chunk(path)
   })
 }
 
