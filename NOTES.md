@@ -31,10 +31,10 @@ None.
     it, in the same order and with the same margins.
 15. A query that stops early always says so, and exits with 1.
 16. A query without `--stop-after` judges its whole span, and the option costs it no time.
-17. A query that exits with 0, 1 or 3 has written its whole answer. If a write fails, it says why and
-    exits with 2, and what did arrive is a beginning of the whole answer, with no hole in it.
-18. A compaction that finds a listed chunk missing leaves every file as it was, whether or not it had
-    anything to merge.
+17. A query that exits with 0, 1 or 3 has written its whole answer. If a write fails, it says why
+    and exits with 2, and what did arrive is a beginning of the whole answer, with no hole in it.
+18. A compaction that finds a listed chunk missing leaves every file as it was, whether or not it
+    had anything to merge.
 19. `--stop-after N` finishes the picosecond of the Nth violation, so it may print up to three more
     than N, and never more than that.
 
@@ -72,7 +72,8 @@ None.
   byte-order marks. A number there means that the header is missing, which is refused too.
 - Spaces and CSV quotes around a signal's name aren't part of it, so changing them is no renaming.
   Spaces and tabs may stand on either side of the quotes.
-- A header has to be UTF-8. If it isn't, or has a stray quote or carriage return, the message says so.
+- A header has to be UTF-8. If it isn't, or has a stray quote or carriage return, the message says
+  so.
 - A voltage of -0 keeps its sign, so it isn't the same sample as 0.
 - A capture's folder can't be a link that leads out of the store, though the store can be a link.
 - An ingest or a compaction that succeeds clears away the files that a killed one left, unless the

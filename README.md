@@ -45,8 +45,8 @@ of its output exits with 2. A query's output may then stop anywhere, even in the
 - Ingesting a capture again is allowed, as to change a threshold, the hysteresis or the chunk size.
   It needs the same samples and exactly the same signal names, in the same order, or else
   `--replace`. The time column's name doesn't count.
-- If a chunk that the index lists is missing, as after a partial restore, `compact` names it, changes
-  nothing and exits with 2. Put the right files back, or ingest the capture again.
+- If a chunk that the index lists is missing, as after a partial restore, `compact` names it,
+  changes nothing and exits with 2. Put the right files back, or ingest the capture again.
 - `ingest --samples N` refuses a CSV that has more or fewer than N samples, even with `--replace`,
   and changes no capture. The header and blank lines don't count. A CSV has no end mark, so without
   `--samples` one that was cut short may be accepted. Even with it, a cut inside the very last
@@ -128,8 +128,9 @@ These limits apply to all of the proofs:
 - After compacting, the chunks tile the same span, and each signal has the same threshold,
   hysteresis and count of ignored crossings. If the files are intact, each chunk holds just the
   samples and edges that the old ones did in its span. Which chunks are merged is only tested.
-- A compaction makes, saves and removes nothing in a capture's folder until it has read the index,
-  and found a file for each chunk that it lists. Its message for a missing one is only tested.
+- A compaction makes, saves and removes nothing in a capture's folder until it has read an index,
+  and found a file for each chunk that it lists. That this is the index that it then compacts, and
+  that it names a chunk that's missing, is only tested.
 - An ingest or a compaction removes no old file until it has saved the new index, and then none that
   the new index lists. That it overwrites no chunk with a different one, and leaves other people's
   files alone, is only tested.
@@ -155,8 +156,8 @@ These limits apply to all of the proofs:
   the summary, whose counts and worst margins cover just the clock edges that it judged.
 - A query that finishes exits with 1 if it printed a violation, with 3 if it judged no clock edge,
   and otherwise with 0, even if the data has no edges. One that fails exits with 2.
-- It only finishes once Stet's runtime has reported all of its output written. That the output has
-  no hole after a failed write is only tested.
+- A query only exits with 0, 1 or 3 once Stet's runtime has reported all of its output written. That
+  the output has no hole after a failed write is only tested.
 
 The rules for querying with intact files are proved in two halves: that the right edges are read
 from the files, and that those edges are judged rightly. The few lines in src/check.stet that pass
