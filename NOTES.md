@@ -1,42 +1,34 @@
 # Notes
 
-## Open questions
-None.
-
 ## Rules that must always hold
 1. A capture's chunks tile it: no moment is in two chunks, and none falls between two.
 2. Looking up a time gives the one chunk that contains it.
-3. Every clock edge in my span is judged exactly once. If I split the span, the parts together give
-   me the same violations as the whole. So do a query that stops early and those that go on from it.
-4. If the data changes inside a clock edge's window, I'm told, with the true margin, wherever the
-   chunks were cut. If it doesn't, I get no violation.
-5. Edges come from the stored samples, so ingesting a capture again gives identical results.
-6. Compacting changes no sample and no answer.
-7. A crash, a full disk or a second command never costs me a stored capture, and a damaged file
-   gives me an error and never a wrong answer.
-8. A query exits with 0 only if it judged at least one clock edge and found no violation.
-9. Without `--replace`, no ingest changes the samples that I get back under a signal's name.
-   Ingesting a capture's own whole export over it never needs `--replace`, whatever its signals are
-   called. The samples are compared by a 64-bit hash, which guards against accidents, and not
-   against a forged CSV.
-10. An ingest with `--samples N` stores exactly N samples, or changes no capture.
-11. Hysteresis only removes edges. It never adds or moves one, and a signal's edges still alternate.
-    Its edges and ignored crossings add up to its edges without hysteresis.
-12. A signal has exactly one edge each time that it settles at the other level, and no others. That
-    depends only on its stored samples, threshold and hysteresis, wherever the chunks were cut or
-    merged.
-13. A line that rests inside its band, for however long, doesn't make an ingest hold those samples
-    in memory.
-14. The violations that a query prints with `--stop-after` are the first ones that it prints without
-    it, in the same order and with the same margins.
-15. A query that stops early always says so, and exits with 1.
-16. A query without `--stop-after` judges its whole span, and the option costs it no time.
-17. A query that exits with 0, 1 or 3 has written its whole answer. If a write fails, it says why
-    and exits with 2, and what did arrive is a beginning of the whole answer, with no hole in it.
-18. A compaction that finds a listed chunk missing leaves every file as it was, whether or not it
-    had anything to merge.
-19. `--stop-after N` finishes the picosecond of the Nth violation, so it may print up to three more
-    than N, and never more than that.
+3. Every clock edge in a span is judged exactly once. The parts of a split span together give the
+   same violations as the whole, in the same order and with the same margins. So do a query that
+   stops early and those that go on from it. `--stop-after N` finishes the picosecond of the Nth
+   violation, so it prints at most three more than N. A query that stops early always says so, and
+   exits with 1.
+4. If the data changes inside a clock edge's window, the query reports it with the true margin,
+   wherever the chunks were cut. If the data doesn't, the query reports no violation.
+5. A query exits with 0 only if it judged at least one clock edge and found no violation, and with
+   0, 1 or 3 only if it wrote its whole answer. If a write fails, it says why and exits with 2, and
+   what did arrive is a beginning of the whole answer, with no hole in it.
+6. A signal's edges depend only on its stored samples, threshold and hysteresis, wherever the chunks
+   were cut or merged. So ingesting a capture again gives identical results.
+7. A signal has exactly one edge each time that it settles at the other level, and no others, so its
+   edges alternate. Hysteresis never adds or moves an edge: a signal's edges and ignored crossings
+   add up to its edges without hysteresis.
+8. A line that rests inside its band, for however long, doesn't make an ingest hold those samples in
+   memory.
+9. Compacting changes no sample and no answer. If it finds a listed chunk missing, it leaves every
+   file as it was, whether or not it had anything to merge.
+10. A crash, a full disk or a second command never loses a stored capture, and a damaged file gives
+    an error and never a wrong answer.
+11. Without `--replace`, no ingest changes the samples that come back under a signal's name.
+    Ingesting a capture's own whole export over it never needs `--replace`, whatever its signals are
+    called. The samples are compared by a 64-bit hash, which guards against accidents, and not
+    against a forged CSV.
+12. An ingest with `--samples N` stores exactly N samples, or changes no capture.
 
 ## Other rules
 - A signal is high at its threshold and above. A sample that only touches the threshold from below
