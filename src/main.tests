@@ -27,6 +27,7 @@ const bus_listing = """
   """
 
 const ingest_bus = "ingest bus bus.csv --threshold 1 --chunk-samples 2"
+const query_bus = "query bus --clock clk --data data"
 
 fn with_tool(scene: fn()) {
   scenarios.run(
@@ -43,6 +44,14 @@ fn with_bus(scene: fn()) {
     scene()
   })
 }
+
+// Between them, these commands read the index and every section of every chunk of `bus`.
+fn reading_commands() -> List<Text> {
+  ["chunks bus", "export bus", "{query_bus} --setup 3ns --hold 4ns"]
+}
+
+// Returns what each of those commands gives now.
+fn read_back() -> List<CommandResult> { reading_commands().map(command => run_command(command)) }
 
 fn refusal(message: Str) -> CommandResult {
   CommandResult { exit_code: 2, stderr: "tracestore: {message}\n" }
@@ -193,9 +202,9 @@ const other_names = "the capture bus has other signal names. To overwrite it, ad
 test "the same rows under swapped names need --replace" with scenarios {
   with_bus(() => {
     swapped = bus_csv.replace("clk,data", "data,clk")
-    before = whole_state().map(command => run_command(command))
+    before = read_back()
     expect run_command("ingest bus - --threshold 1", input: swapped) == refusal(other_names)
-    expect whole_state().map(command => run_command(command)) == before
+    expect read_back() == before
 
     expect run_command("ingest bus - --threshold 1 --replace", input: swapped).exit_code == 0
     expect run_command("export bus").stdout.starts_with("time,data,clk\n")
@@ -286,10 +295,10 @@ const three_rows_csv = "time,clk,data\n0,0,0\n10e-9,2,4\n\n20e-9,0,4\n \n"
 
 test "a CSV with fewer samples than --samples doesn't replace a capture" with scenarios {
   with_bus(() => {
-    before = whole_state().map(command => run_command(command))
+    before = read_back()
     command = "ingest bus - --threshold 1 --chunk-samples 2 --replace --samples 6"
     expect run_command(command, input: three_rows_csv) == wrong_count(6, 3)
-    expect whole_state().map(read => run_command(read)) == before
+    expect read_back() == before
   })
 }
 
@@ -405,8 +414,6 @@ test "an export has the same samples as a capture that has a negative zero" with
     expect run_command(command, input: run_command("export a").stdout) == ingested
   })
 }
-
-const query_bus = "query bus --clock clk --data data"
 
 test "a query lists each violation, and then the worst margins" with scenarios {
   with_bus(() => {
@@ -846,12 +853,8 @@ test "a query matches the model, wherever the chunks were cut" (
   })
 }
 
-fn violations_in(stdout: Str) -> List<Text> {
-  stdout.lines().filter(line => line.contains("violation at")).map(line => Text(line))
-}
-
-fn violations(capture: model.Capture, question: Question, from: Offset, to: Offset) -> List<Text> {
-  violations_in(query_model(capture, question, from, to).stdout)
+fn violation_lines(result: CommandResult) -> List<Text> {
+  result.stdout.lines().filter(line => line.contains("violation at")).map(line => Text(line))
 }
 
 test "the parts of a span have the same violations as the whole" (
@@ -865,10 +868,10 @@ test "the parts of a span have the same violations as the whole" (
     ends = ([0, 60] + cuts.map(cut => Int(cut))).sorted()
     var together = List<Text>()
     for at in 1..ends.size {
-      together.append(violations(capture, question, ends[at - 1], ends[at]))
+      together.append(violation_lines(query_model(capture, question, ends[at - 1], ends[at])))
     }
 
-    expect together == violations(capture, question, 0, 60)
+    expect together == violation_lines(query_model(capture, question, 0, 60))
   })
 }
 
@@ -888,14 +891,14 @@ test "each page of a query matches the model, and together they have all its vio
         page = run_command("query a {arguments} --stop-after {stop_after}")
         expect page == result_for(model.answer(capture, question, from, to, stop_after))
 
-        printed = violations_in(page.stdout)
+        printed = violation_lines(page)
         together.extend(printed)
         (_, some(time)) = page.stdout.cut_text("continue with --from ") else break
         expect page.exit_code == 1 and stop_after <= printed.size <= stop_after + 3
         from = model.offset_of(time.trim())
       }
 
-      expect together == violations(capture, question, 0, to)
+      expect together == violation_lines(query_model(capture, question, 0, to))
     }
   })
 }
@@ -927,11 +930,6 @@ test "compacting changes no sample and no answer" (
   })
 }
 
-// Between them, these read the index and every section of every chunk.
-fn whole_state() -> List<Text> {
-  ["chunks bus", "export bus", "{query_bus} --setup 3ns --hold 4ns"]
-}
-
 table Use  | arguments: Str {
   replace  | "ingest bus other.csv --threshold 1 --chunk-samples 2 --replace"
   reingest | "ingest bus bus.csv --threshold 1 --chunk-samples 4"
@@ -943,34 +941,38 @@ table Use  | arguments: Str {
 
 test "two commands at once act as if one ran after the other" with scenarios {
   (first, second) = (each(Use.all), each(Use.all))
-  with_bus(() => check_concurrent(first.arguments, second.arguments, reads: whole_state()))
+  with_bus(() => check_concurrent(first.arguments, second.arguments, reads: reading_commands()))
 }
 
 test "two first ingests at once don't overwrite each other" with scenarios {
   with_tool(
-    () => check_concurrent(ingest_bus, "ingest bus other.csv --threshold 1", reads: whole_state())
+    () => check_concurrent(
+      ingest_bus,
+      "ingest bus other.csv --threshold 1",
+      reads: reading_commands(),
+    )
   )
 }
 
 test "whatever fails, a new capture is stored whole or not at all" with scenarios {
-  with_tool(() => check_all_or_nothing(ingest_bus, reads: whole_state()))
+  with_tool(() => check_all_or_nothing(ingest_bus, reads: reading_commands()))
 }
 
 test "whatever fails, a changed capture is the old one or the new one" with scenarios {
   change = each(Use.replace, Use.reingest, Use.compact)
-  with_bus(() => check_all_or_nothing(change.arguments, reads: whole_state()))
+  with_bus(() => check_all_or_nothing(change.arguments, reads: reading_commands()))
 }
 
 // The clock stays inside this band, so edges are withdrawn from chunks that have been saved.
 const widen_bus = "{ingest_bus} --hysteresis clk=4"
 
 test "whatever fails, a capture has its old hysteresis and edges, or its new ones" with scenarios {
-  with_bus(() => check_all_or_nothing(widen_bus, reads: whole_state() + ["list"]))
+  with_bus(() => check_all_or_nothing(widen_bus, reads: reading_commands() + ["list"]))
 }
 
 test "a change of hysteresis and another command act as if one ran after the other" with scenarios {
   other = each(Use.reingest, Use.compact, Use.query)
-  with_bus(() => check_concurrent(widen_bus, other.arguments, reads: whole_state() + ["list"]))
+  with_bus(() => check_concurrent(widen_bus, other.arguments, reads: reading_commands() + ["list"]))
 }
 
 fn path_of_chunk(time: Str) -> Text {
@@ -980,7 +982,7 @@ fn path_of_chunk(time: Str) -> Text {
 
 test "a damaged file gives the right answer or an error, and an ingest mends it" with scenarios {
   with_bus(() => {
-    expected = whole_state().map(command => run_command(command))
+    expected = read_back()
     path = if each(true, false) { Text("traces/bus/index") } else { path_of_chunk("20ns") }
     original = read_file_bytes(path) else panic("it was just saved")
     is_cut_off = each(true, false)
@@ -989,7 +991,7 @@ test "a damaged file gives the right answer or an error, and an ingest mends it"
       if is_cut_off { damaged.truncate(at) } else { damaged[at] ^= 4 }
       write_file(path, damaged)
 
-      results = whole_state().map(command => run_command(command))
+      results = read_back()
       expect results != expected
       for position, result in results {
         if result == expected[position] { continue }
@@ -1002,7 +1004,7 @@ test "a damaged file gives the right answer or an error, and an ingest mends it"
     }
 
     expect run_command("{ingest_bus} --replace").exit_code == 0
-    expect whole_state().map(command => run_command(command)) == expected
+    expect read_back() == expected
   })
 }
 
@@ -1059,13 +1061,13 @@ test "compacting under an old index removes nothing, so the right index still me
     old_index = read_file_bytes("traces/bus/index") else panic("it was just saved")
     expect run_command(ingest_bus).exit_code == 0
     right_index = read_file_bytes("traces/bus/index") else panic("it was just saved")
-    before = whole_state().map(command => run_command(command))
+    before = read_back()
 
     write_file("traces/bus/index", old_index)
     expect run_command("compact bus") == missing_chunk(old_chunk)
 
     write_file("traces/bus/index", right_index)
-    expect whole_state().map(command => run_command(command)) == before
+    expect read_back() == before
   })
 }
 
@@ -1195,14 +1197,14 @@ test "a capture that the first version stored is still read, and known again" wi
       write_file("old/bus/{if name == "index" { "" } else { "chunks/" }}{name}", contents)
     }
 
-    for command in whole_state() {
+    for command in reading_commands() {
       expect run_command("--store old {command}") == run_command(command)
     }
 
     expect run_command("--store old list") == CommandResult { stdout: bus_listing }
     if each(false, true) {
       expect run_command("--store old compact bus") == run_command("compact bus")
-      for command in whole_state() {
+      for command in reading_commands() {
         expect run_command("--store old {command}") == run_command(command)
       }
     }
