@@ -6,8 +6,9 @@ import server/scenarios {
 }
 import ./model { ChunkSize, Offset, Question, StopAfter }
 
-// At 1 V, the clock rises at 5, 25 and 45 ns, and the data changes at 2.5, 27.5 and 45 ns.
-const bus_csv = """
+// The capture that most tests use. At 1 V, the clock rises at 5, 25 and 45 ns, and the data changes
+// at 2.5, 27.5 and 45 ns, so the last two edges are at the same time.
+const rig_csv = """
   time,clk,data
   0,0,0
   10e-9,2,4
@@ -19,35 +20,35 @@ const bus_csv = """
 
 const other_csv = "time,clk,data\n0,0,0\n1e-9,2,2\n2e-9,0,2\n"
 
-const bus_listing = """
-  bus: 6 samples in 3 chunks, from 0ps to 50.001ns
+const rig_listing = """
+  rig: 6 samples in 3 chunks, from 0ps to 50.001ns
     clk: 5 edges at 1 V
     data: 3 edges at 1 V
 
   """
 
-const ingest_bus = "ingest bus bus.csv --threshold 1 --chunk-samples 2"
-const query_bus = "query bus --clock clk --data data"
+const ingest_rig = "ingest rig rig.csv --threshold 1 --chunk-samples 2"
+const query_rig = "query rig --clock clk --data data"
 
 fn with_tool(scene: fn()) {
   scenarios.run(
     main,
     autostart: false,
-    files: [("bus.csv", bus_csv), ("other.csv", other_csv)],
+    files: [("rig.csv", rig_csv), ("other.csv", other_csv)],
     scene,
   )
 }
 
-fn with_bus(scene: fn()) {
+fn with_rig(scene: fn()) {
   with_tool(() => {
-    expect run_command(ingest_bus) == CommandResult { stdout: bus_listing }
+    expect run_command(ingest_rig) == CommandResult { stdout: rig_listing }
     scene()
   })
 }
 
-// Between them, these commands read the index and every section of every chunk of `bus`.
+// Between them, these commands read the index and every section of every chunk of `rig`.
 fn reading_commands() -> List<Text> {
-  ["chunks bus", "export bus", "{query_bus} --setup 3ns --hold 4ns"]
+  ["chunks rig", "export rig", "{query_rig} --setup 3ns --hold 4ns"]
 }
 
 // Returns what each of those commands gives now.
@@ -58,17 +59,17 @@ fn refusal(message: Str) -> CommandResult {
 }
 
 test "an ingested capture is listed" with scenarios {
-  with_bus(() => {
-    expect run_command("list") == CommandResult { stdout: bus_listing }
+  with_rig(() => {
+    expect run_command("list") == CommandResult { stdout: rig_listing }
   })
 }
 
 test "every capture is listed, in order, and nothing else is" with scenarios {
-  with_bus(() => {
+  with_rig(() => {
     listing = run_command("ingest adc other.csv --threshold 1").stdout
     write_file("traces/notes.txt", "not a capture")
     write_file("traces/photos/rig.png", "nor is this")
-    expect run_command("list") == CommandResult { stdout: listing + bus_listing }
+    expect run_command("list") == CommandResult { stdout: listing + rig_listing }
   })
 }
 
@@ -100,18 +101,18 @@ test "a CSV whose rows are numbered is refused, even with --replace" with scenar
     ",time,clk,data\n0,0,0,0\n1,10,2,4\n2,20,0,4\n3,30,2,0\n4,40,0,0\n5,50,2,0\n",
     "\u{feff}\"\",\"time\",\"clk\",\"data\"\n\"0\",0,0,0\n\"1\",10,2,4\n\"2\",20,0,4\n",
   )
-  with_bus(() => {
-    command = "ingest {each("new", "bus", "bus --replace")} - --time-unit ns --threshold 1"
+  with_rig(() => {
+    command = "ingest {each("new", "rig", "rig --replace")} - --time-unit ns --threshold 1"
     expect run_command(command, input: input) == refusal(row_numbers)
-    expect run_command("list").stdout == bus_listing
+    expect run_command("list").stdout == rig_listing
   })
 }
 
 test "a header may have spaces on either side of its quotes" with scenarios {
-  with_bus(() => {
-    spaced = bus_csv.replace("time,clk,data", `time, "clk" , "data" `)
-    expect run_command("ingest bus - --threshold 1 --chunk-samples 2", input: spaced)
-      == CommandResult { stdout: bus_listing }
+  with_rig(() => {
+    spaced = rig_csv.replace("time,clk,data", `time, "clk" , "data" `)
+    expect run_command("ingest rig - --threshold 1 --chunk-samples 2", input: spaced)
+      == CommandResult { stdout: rig_listing }
 
     input = ` "time" , "a,b" , "say ""hi"""` + "\n0,0,0\n10,2,0\n"
     stdout = """
@@ -140,16 +141,16 @@ test "a row whose quotes aren't around one number is refused, by its line number
     ("time,clk,data\n0,0,0\n10,\"1.5,2\n", 3),
     ("time,clk,data\n\"0\",\"0\",\"0\"\n\"10\",\"2\",\"4\"\n\"20\",\"0\",\"4", 4),
   )
-  with_bus(() => {
-    expect run_command("ingest bus - --time-unit ns --threshold 1 --replace", input: input)
+  with_rig(() => {
+    expect run_command("ingest rig - --time-unit ns --threshold 1 --replace", input: input)
       == refusal("line {line}: quotes have to be one pair around one number, with no comma inside")
-    expect run_command("list").stdout == bus_listing
+    expect run_command("list").stdout == rig_listing
   })
 }
 
 test "quotes, spaces and tabs around a row's numbers change no sample" with scenarios {
   with_tool(() => {
-    command = "ingest bus - --time-unit ns --threshold 1"
+    command = "ingest rig - --time-unit ns --threshold 1"
     bare =
       run_command(command, input: "time,clk,data\n0,0,0\n10,2,4\n20,0,4\n30,2,0\n40,0,0\n50,2,0")
     expect bare.exit_code == 0
@@ -162,52 +163,52 @@ test "quotes, spaces and tabs around a row's numbers change no sample" with scen
 
 test "each signal needs a threshold, and each threshold a signal" with scenarios {
   with_tool(() => {
-    expect run_command("ingest a bus.csv --threshold clk=1")
+    expect run_command("ingest a rig.csv --threshold clk=1")
       == refusal("the signal data needs a --threshold")
-    expect run_command("ingest a bus.csv --threshold 1 --threshold ck=1")
+    expect run_command("ingest a rig.csv --threshold 1 --threshold ck=1")
       == refusal("--threshold names ck, which isn't in the header")
-    expect run_command("ingest a bus.csv --threshold high")
+    expect run_command("ingest a rig.csv --threshold high")
       == refusal("--threshold takes volts, as in 1.65 or clk=1.65")
   })
 }
 
 test "a capture's name can't leave the store" with scenarios {
   with_tool(() => {
-    result = run_command("ingest {each("..", "a/b", "''")} bus.csv --threshold 1")
+    result = run_command("ingest {each("..", "a/b", "''")} rig.csv --threshold 1")
     expect result.exit_code == 2 and result.stderr.contains("can only have letters")
   })
 }
 
 test "a capture is only overwritten by its own samples, or with --replace" with scenarios {
-  with_bus(() => {
-    expect run_command("ingest bus other.csv --threshold 1")
-      == refusal("the capture bus has other samples. To overwrite it, add --replace")
-    expect run_command("list").stdout == bus_listing
-    expect run_command("ingest bus bus.csv --threshold 3").stdout.contains("clk: 0 edges at 3 V")
-    expect run_command("ingest bus other.csv --threshold 1 --replace").stdout.contains("3 samples")
+  with_rig(() => {
+    expect run_command("ingest rig other.csv --threshold 1")
+      == refusal("the capture rig has other samples. To overwrite it, add --replace")
+    expect run_command("list").stdout == rig_listing
+    expect run_command("ingest rig rig.csv --threshold 3").stdout.contains("clk: 0 edges at 3 V")
+    expect run_command("ingest rig other.csv --threshold 1 --replace").stdout.contains("3 samples")
   })
 }
 
 test "the least change to one sample makes it another capture" with scenarios {
-  with_bus(() => {
+  with_rig(() => {
     // These are a picosecond, or one step of an F16, from the original.
     row = each("30.001e-9,2,0", "30e-9,2.002,0", "30e-9,2,6e-8")
-    expect run_command("ingest bus - --threshold 1", input: bus_csv.replace("30e-9,2,0", row))
-      == refusal("the capture bus has other samples. To overwrite it, add --replace")
+    expect run_command("ingest rig - --threshold 1", input: rig_csv.replace("30e-9,2,0", row))
+      == refusal("the capture rig has other samples. To overwrite it, add --replace")
   })
 }
 
-const other_names = "the capture bus has other signal names. To overwrite it, add --replace"
+const other_names = "the capture rig has other signal names. To overwrite it, add --replace"
 
 test "the same rows under swapped names need --replace" with scenarios {
-  with_bus(() => {
-    swapped = bus_csv.replace("clk,data", "data,clk")
+  with_rig(() => {
+    swapped = rig_csv.replace("clk,data", "data,clk")
     before = read_back()
-    expect run_command("ingest bus - --threshold 1", input: swapped) == refusal(other_names)
+    expect run_command("ingest rig - --threshold 1", input: swapped) == refusal(other_names)
     expect read_back() == before
 
-    expect run_command("ingest bus - --threshold 1 --replace", input: swapped).exit_code == 0
-    expect run_command("export bus").stdout.starts_with("time,data,clk\n")
+    expect run_command("ingest rig - --threshold 1 --replace", input: swapped).exit_code == 0
+    expect run_command("export rig").stdout.starts_with("time,data,clk\n")
   })
 }
 
@@ -237,10 +238,10 @@ test "without --replace, only the same names are accepted, and the export never 
     with scenarios {
   stored = signal_lists[each(0..signal_lists.size)]
   with_tool(() => {
-    expect run_command("ingest bus - --threshold 1", input: csv_of("time", stored)).exit_code == 0
-    exported = run_command("export bus")
+    expect run_command("ingest rig - --threshold 1", input: csv_of("time", stored)).exit_code == 0
+    exported = run_command("export rig")
     for names in signal_lists {
-      command = "ingest bus - --threshold 2 --chunk-samples 1"
+      command = "ingest rig - --threshold 2 --chunk-samples 1"
       result = run_command(command, input: csv_of("seconds", names))
       if names == stored {
         expect result.exit_code == 0
@@ -248,7 +249,7 @@ test "without --replace, only the same names are accepted, and the export never 
         expect result.exit_code == 2 and result.stderr.contains("add --replace")
       }
 
-      expect run_command("export bus") == exported
+      expect run_command("export rig") == exported
     }
   })
 }
@@ -276,13 +277,13 @@ test "a capture's own export never needs --replace, whatever its signals are cal
     with scenarios {
   first = name_pieces[each(0..name_pieces.size)]
   with_tool(() => {
-    command = "ingest bus - --threshold 1"
+    command = "ingest rig - --threshold 1"
     for second in name_pieces {
       names: List<Text> = ["{first}{second}", "{first}x{second}"]
       input = csv_of("t", names.filter(name => not name.is_blank()))
       ingested = run_command("{command} --replace", input: input)
       expect ingested.exit_code == 0
-      expect run_command(command, input: run_command("export bus").stdout) == ingested
+      expect run_command(command, input: run_command("export rig").stdout) == ingested
     }
   })
 }
@@ -294,23 +295,23 @@ fn wrong_count(expected: Int, found: Int) -> CommandResult {
 const three_rows_csv = "time,clk,data\n0,0,0\n10e-9,2,4\n\n20e-9,0,4\n \n"
 
 test "a CSV with fewer samples than --samples doesn't replace a capture" with scenarios {
-  with_bus(() => {
+  with_rig(() => {
     before = read_back()
-    command = "ingest bus - --threshold 1 --chunk-samples 2 --replace --samples 6"
+    command = "ingest rig - --threshold 1 --chunk-samples 2 --replace --samples 6"
     expect run_command(command, input: three_rows_csv) == wrong_count(6, 3)
     expect read_back() == before
   })
 }
 
 test "wherever an export is cut, --samples keeps the whole capture" with scenarios {
-  with_bus(() => {
-    whole = run_command("export bus").stdout
+  with_rig(() => {
+    whole = run_command("export rig").stdout
     for size in 0..=whole.size {
-      result = run_command("ingest bus - --threshold 1 --replace --samples 6", input: whole[..size])
+      result = run_command("ingest rig - --threshold 1 --replace --samples 6", input: whole[..size])
 
       // The last line needs no newline, and its last number has only one digit.
       expect result.exit_code == if size >= whole.size - 1 { 0 } else { 2 }
-      expect run_command("export bus").stdout == whole
+      expect run_command("export rig").stdout == whole
     }
   })
 }
@@ -352,12 +353,12 @@ test "--samples counts neither the header nor blank lines, and comes after a bad
 test "--samples takes a whole number of at least 1" with scenarios {
   with_tool(() => {
     for count in ["0", "-6"] {
-      expect run_command("{ingest_bus} --samples={count}")
+      expect run_command("{ingest_rig} --samples={count}")
         == refusal("--samples must be at least 1 (see --help)")
     }
 
     for count in ["6.5", "six"] {
-      expect run_command("{ingest_bus} --samples={count}")
+      expect run_command("{ingest_rig} --samples={count}")
         == refusal("--samples has to be an integer (see --help)")
     }
   })
@@ -369,29 +370,29 @@ fn chunks_of(arguments: Str) -> List<Text> {
 }
 
 test "a time is looked up in the chunk that contains it" with scenarios {
-  with_bus(() => {
+  with_rig(() => {
     first = "from 0ps to 20ns: 2 samples in t0ps"
     second = "from 20ns to 40ns: 2 samples in t20000ps"
     third = "from 40ns to 50.001ns: 2 samples in t40000ps"
-    expect chunks_of("bus") == [first, second, third]
-    expect chunks_of("bus --at 19.999ns") == [first] and chunks_of("bus --at 20ns") == [second]
-    expect chunks_of("bus --at 50ns") == [third]
+    expect chunks_of("rig") == [first, second, third]
+    expect chunks_of("rig --at 19.999ns") == [first] and chunks_of("rig --at 20ns") == [second]
+    expect chunks_of("rig --at 50ns") == [third]
     for outside in ["-1ps", "50.001ns"] {
-      expect run_command("chunks bus --at {outside}")
+      expect run_command("chunks rig --at {outside}")
         == refusal("no chunk contains {outside}, which is outside the capture")
     }
 
-    expect run_command("chunks bus --at 20").stderr.contains("a time such as 2.5ns")
+    expect run_command("chunks rig --at 20").stderr.contains("a time such as 2.5ns")
     expect run_command("chunks car") == refusal("the store has no capture named car")
   })
 }
 
 test "a span's samples are exported" with scenarios {
-  with_bus(() => {
-    expect run_command("export bus --from 10ns --to 40ns")
+  with_rig(() => {
+    expect run_command("export rig --from 10ns --to 40ns")
       == CommandResult { stdout: "time,clk,data\n0.00000001,2,4\n0.00000002,0,4\n0.00000003,2,0\n" }
-    expect run_command("export bus --from 1h") == CommandResult { stdout: "time,clk,data\n" }
-    expect run_command("export bus --from 2ns --to 1ns") == refusal("--from is after --to")
+    expect run_command("export rig --from 1h") == CommandResult { stdout: "time,clk,data\n" }
+    expect run_command("export rig --from 2ns --to 1ns") == refusal("--from is after --to")
   })
 }
 
@@ -416,7 +417,7 @@ test "an export has the same samples as a capture that has a negative zero" with
 }
 
 test "a query lists each violation, and then the worst margins" with scenarios {
-  with_bus(() => {
+  with_rig(() => {
     stdout = """
       setup violation at 5ns, margin -500ps
       hold violation at 25ns, margin -1.5ns
@@ -427,20 +428,20 @@ test "a query lists each violation, and then the worst margins" with scenarios {
       hold: 2 violations, worst margin -4ns at 45ns
 
       """
-    expect run_command("{query_bus} --setup 3ns --hold 4ns")
+    expect run_command("{query_rig} --setup 3ns --hold 4ns")
       == CommandResult { exit_code: 1, stdout }
   })
 }
 
 test "a span with no violation exits with 0, and still has its margins" with scenarios {
-  with_bus(() => {
+  with_rig(() => {
     stdout = """
       clock edges judged: 1
       setup: 0 violations, worst margin 1.5ns at 35ns
       hold: 0 violations, worst margin 4ns at 35ns
 
       """
-    expect run_command("{query_bus} --setup 6ns --hold 6ns --edge falling --from 16ns --to 1h")
+    expect run_command("{query_rig} --setup 6ns --hold 6ns --edge falling --from 16ns --to 1h")
       == CommandResult { stdout }
   })
 }
@@ -457,14 +458,14 @@ test "a query that judged no clock edge exits with 3, and says so" with scenario
     (1, "--from 5ns --to 5ns"),
   )
   with_tool(() => {
-    expect run_command("ingest bus bus.csv --threshold {threshold}").exit_code == 0
+    expect run_command("ingest rig rig.csv --threshold {threshold}").exit_code == 0
     stdout = """
       clock edges judged: 0
       setup: 0 violations, no margin measured
       hold: 0 violations, no margin measured
 
       """
-    expect run_command("{query_bus} --setup 3ns --hold 4ns {span}")
+    expect run_command("{query_rig} --setup 3ns --hold 4ns {span}")
       == CommandResult { exit_code: 3, stdout, stderr: no_edge_message }
   })
 }
@@ -472,7 +473,7 @@ test "a query that judged no clock edge exits with 3, and says so" with scenario
 test "one judged clock edge passes, even with steady data and a window off the capture"
     with scenarios {
   with_tool(() => {
-    ingested = run_command("ingest bus - --threshold 1", input: "t,clk,data\n0,0,0\n2,2,0\n")
+    ingested = run_command("ingest rig - --threshold 1", input: "t,clk,data\n0,0,0\n2,2,0\n")
     expect ingested.exit_code == 0
     stdout = """
       clock edges judged: 1
@@ -481,42 +482,42 @@ test "one judged clock edge passes, even with steady data and a window off the c
       windows that run off the capture: 1
 
       """
-    expect run_command("{query_bus} --setup 1h --hold 1h") == CommandResult { stdout }
+    expect run_command("{query_rig} --setup 1h --hold 1h") == CommandResult { stdout }
   })
 }
 
 test "a query whose output was lost says why, and exits with 2" with scenarios {
-  with_bus(() => {
+  with_rig(() => {
     Stdout.flush.answer_next(:failed(:full))
-    result = run_command("{query_bus} --setup 3ns --hold 4ns {each("", "--stop-after 1")}")
+    result = run_command("{query_rig} --setup 3ns --hold 4ns {each("", "--stop-after 1")}")
     expect result.exit_code == 2
     expect result.stderr == "tracestore: \"standard output\": the disk is full\n"
   })
 }
 
 test "a closed pipe ends a query quietly, with or without violations" with scenarios {
-  with_bus(() => {
-    query = start_command("{query_bus} {each("--setup 3ns --hold 4ns", "--setup 0 --hold 0")}")
+  with_rig(() => {
+    query = start_command("{query_rig} {each("--setup 3ns --hold 4ns", "--setup 0 --hold 0")}")
     query.close_output()
     expect query.wait_for_exit(1s) == 141 and query.stderr() == ""
   })
 }
 
 test "a query that makes no sense is refused" with scenarios {
-  with_bus(() => {
-    expect run_command("{query_bus} --setup -1ns --hold 0") == refusal("--setup can't be negative")
-    expect run_command("{query_bus} --setup 0 --hold -1ns") == refusal("--hold can't be negative")
-    expect run_command("query bus --clock clk --data d7 --setup 0 --hold 0")
+  with_rig(() => {
+    expect run_command("{query_rig} --setup -1ns --hold 0") == refusal("--setup can't be negative")
+    expect run_command("{query_rig} --setup 0 --hold -1ns") == refusal("--hold can't be negative")
+    expect run_command("query rig --clock clk --data d7 --setup 0 --hold 0")
       == refusal("the capture has no signal named d7")
-    expect run_command("query bus --clock clk --data clk --setup 0 --hold 0")
+    expect run_command("query rig --clock clk --data clk --setup 0 --hold 0")
       == refusal("--clock and --data name the same signal")
   })
 }
 
 test "the longest limits don't overflow, and their windows are counted as incomplete"
     with scenarios {
-  with_bus(() => {
-    result = run_command("{query_bus} --setup 4e6s --hold 4e6s --from -4e6s --to 4e6s")
+  with_rig(() => {
+    result = run_command("{query_rig} --setup 4e6s --hold 4e6s --from -4e6s --to 4e6s")
     expect result.stdout.contains("setup: 3 violations, worst margin -4000000s at 45ns\n")
     expect result.stdout.ends_with("windows that run off the capture: 3\n")
   })
@@ -631,7 +632,7 @@ test "a query prints every violation at the time where it stops, since the next 
   with_tool(() => {
     // At 10 ns the clock touches its threshold, so it both rises and falls, and the data changes.
     input = "t,clk,data\n0,0,0\n10,1,1\n20,0,2\n30,2,2\n"
-    command = "ingest bus - --time-unit ns --threshold 1 --chunk-samples {each(1, 4)}"
+    command = "ingest rig - --time-unit ns --threshold 1 --chunk-samples {each(1, 4)}"
     expect run_command(command, input: input).exit_code == 0
 
     stdout = """
@@ -645,7 +646,7 @@ test "a query prints every violation at the time where it stops, since the next 
       stopped early, continue with --from 10.001ns
 
       """
-    expect run_command("{query_bus} --setup 1ns --hold 2ns --edge both --stop-after {each(1..=4)}")
+    expect run_command("{query_rig} --setup 1ns --hold 2ns --edge both --stop-after {each(1..=4)}")
       == CommandResult { exit_code: 1, stdout }
   })
 }
@@ -904,16 +905,16 @@ test "each page of a query matches the model, and together they have all its vio
 }
 
 test "compacting merges the neighbors that fit, and splits nothing" with scenarios {
-  with_bus(() => {
-    expect run_command("compact bus --chunk-samples {each(1, 3)}").stdout == bus_listing
-    expect run_command("compact bus --chunk-samples 4").stdout.contains("6 samples in 2 chunks")
-    expect chunks_of("bus")
+  with_rig(() => {
+    expect run_command("compact rig --chunk-samples {each(1, 3)}").stdout == rig_listing
+    expect run_command("compact rig --chunk-samples 4").stdout.contains("6 samples in 2 chunks")
+    expect chunks_of("rig")
       == ["from 0ps to 40ns: 4 samples in t0ps", "from 40ns to 50.001ns: 2 samples in t40000ps"]
-    expect run_command("compact bus").stdout.contains("6 samples in 1 chunk,")
+    expect run_command("compact rig").stdout.contains("6 samples in 1 chunk,")
     expect run_command("compact car") == refusal("the store has no capture named car")
 
     // It's still known as the same capture.
-    expect run_command(ingest_bus) == CommandResult { stdout: bus_listing }
+    expect run_command(ingest_rig) == CommandResult { stdout: rig_listing }
   })
 }
 
@@ -931,59 +932,59 @@ test "compacting changes no sample and no answer" (
 }
 
 table Use  | arguments: Str {
-  replace  | "ingest bus other.csv --threshold 1 --chunk-samples 2 --replace"
-  reingest | "ingest bus bus.csv --threshold 1 --chunk-samples 4"
-  compact  | "compact bus --chunk-samples 4"
-  query    | "query bus --clock clk --data data --setup 3ns --hold 4ns"
-  export   | "export bus"
+  replace  | "ingest rig other.csv --threshold 1 --chunk-samples 2 --replace"
+  reingest | "ingest rig rig.csv --threshold 1 --chunk-samples 4"
+  compact  | "compact rig --chunk-samples 4"
+  query    | "query rig --clock clk --data data --setup 3ns --hold 4ns"
+  export   | "export rig"
   list     | "list"
 }
 
 test "two commands at once act as if one ran after the other" with scenarios {
   (first, second) = (each(Use.all), each(Use.all))
-  with_bus(() => check_concurrent(first.arguments, second.arguments, reads: reading_commands()))
+  with_rig(() => check_concurrent(first.arguments, second.arguments, reads: reading_commands()))
 }
 
 test "two first ingests at once don't overwrite each other" with scenarios {
   with_tool(
     () => check_concurrent(
-      ingest_bus,
-      "ingest bus other.csv --threshold 1",
+      ingest_rig,
+      "ingest rig other.csv --threshold 1",
       reads: reading_commands(),
     )
   )
 }
 
 test "whatever fails, a new capture is stored whole or not at all" with scenarios {
-  with_tool(() => check_all_or_nothing(ingest_bus, reads: reading_commands()))
+  with_tool(() => check_all_or_nothing(ingest_rig, reads: reading_commands()))
 }
 
 test "whatever fails, a changed capture is the old one or the new one" with scenarios {
   change = each(Use.replace, Use.reingest, Use.compact)
-  with_bus(() => check_all_or_nothing(change.arguments, reads: reading_commands()))
+  with_rig(() => check_all_or_nothing(change.arguments, reads: reading_commands()))
 }
 
 // The clock stays inside this band, so edges are withdrawn from chunks that have been saved.
-const widen_bus = "{ingest_bus} --hysteresis clk=4"
+const widen_rig = "{ingest_rig} --hysteresis clk=4"
 
 test "whatever fails, a capture has its old hysteresis and edges, or its new ones" with scenarios {
-  with_bus(() => check_all_or_nothing(widen_bus, reads: reading_commands() + ["list"]))
+  with_rig(() => check_all_or_nothing(widen_rig, reads: reading_commands() + ["list"]))
 }
 
 test "a change of hysteresis and another command act as if one ran after the other" with scenarios {
   other = each(Use.reingest, Use.compact, Use.query)
-  with_bus(() => check_concurrent(widen_bus, other.arguments, reads: reading_commands() + ["list"]))
+  with_rig(() => check_concurrent(widen_rig, other.arguments, reads: reading_commands() + ["list"]))
 }
 
 fn path_of_chunk(time: Str) -> Text {
-  name = run_command("chunks bus --at {time}").stdout.trim().cut_last(' ').1 else panic("no chunk")
-  "traces/bus/chunks/{name}"
+  name = run_command("chunks rig --at {time}").stdout.trim().cut_last(' ').1 else panic("no chunk")
+  "traces/rig/chunks/{name}"
 }
 
 test "a damaged file gives the right answer or an error, and an ingest mends it" with scenarios {
-  with_bus(() => {
+  with_rig(() => {
     expected = read_back()
-    path = if each(true, false) { Text("traces/bus/index") } else { path_of_chunk("20ns") }
+    path = if each(true, false) { Text("traces/rig/index") } else { path_of_chunk("20ns") }
     original = read_file_bytes(path) else panic("it was just saved")
     is_cut_off = each(true, false)
     for at in 0..original.size {
@@ -1000,20 +1001,20 @@ test "a damaged file gives the right answer or an error, and an ingest mends it"
       }
 
       // Compacting mustn't give the damage a new checksum.
-      expect run_command("compact bus") == refusal("\"{path}\" is damaged")
+      expect run_command("compact rig") == refusal("\"{path}\" is damaged")
     }
 
-    expect run_command("{ingest_bus} --replace").exit_code == 0
+    expect run_command("{ingest_rig} --replace").exit_code == 0
     expect read_back() == expected
   })
 }
 
 test "a damaged capture doesn't hide the others from the list" with scenarios {
-  with_bus(() => {
+  with_rig(() => {
     expect run_command("ingest adc other.csv --threshold 1").exit_code == 0
     write_file("traces/adc/index", "x")
     expect run_command("list")
-      == CommandResult { ..refusal("\"traces/adc/index\" is damaged"), stdout: bus_listing }
+      == CommandResult { ..refusal("\"traces/adc/index\" is damaged"), stdout: rig_listing }
   })
 }
 
@@ -1044,9 +1045,9 @@ test "the list has every good capture, and an error for each of the others" with
 }
 
 test "a missing chunk is an error" with scenarios {
-  with_bus(() => {
+  with_rig(() => {
     remove_file(path_of_chunk("20ns"))
-    result = run_command("{query_bus} --setup 0 --hold 0")
+    result = run_command("{query_rig} --setup 0 --hold 0")
     expect result.exit_code == 2 and result.stderr.contains("no such file")
   })
 }
@@ -1056,17 +1057,17 @@ fn missing_chunk(path: Str) -> CommandResult { refusal("\"{path}\" is missing") 
 test "compacting under an old index removes nothing, so the right index still mends the capture"
     with scenarios {
   with_tool(() => {
-    expect run_command("ingest bus bus.csv --threshold 1").exit_code == 0
+    expect run_command("ingest rig rig.csv --threshold 1").exit_code == 0
     old_chunk = path_of_chunk("0")
-    old_index = read_file_bytes("traces/bus/index") else panic("it was just saved")
-    expect run_command(ingest_bus).exit_code == 0
-    right_index = read_file_bytes("traces/bus/index") else panic("it was just saved")
+    old_index = read_file_bytes("traces/rig/index") else panic("it was just saved")
+    expect run_command(ingest_rig).exit_code == 0
+    right_index = read_file_bytes("traces/rig/index") else panic("it was just saved")
     before = read_back()
 
-    write_file("traces/bus/index", old_index)
-    expect run_command("compact bus") == missing_chunk(old_chunk)
+    write_file("traces/rig/index", old_index)
+    expect run_command("compact rig") == missing_chunk(old_chunk)
 
-    write_file("traces/bus/index", right_index)
+    write_file("traces/rig/index", right_index)
     expect read_back() == before
   })
 }
@@ -1086,21 +1087,21 @@ fn expect_no_compaction_without(path: Str) {
 
   // These merge none of the chunks, the first two, and all three.
   for limit in [1, 4, 6] {
-    expect run_command("compact bus --chunk-samples {limit}") == missing_chunk(path)
+    expect run_command("compact rig --chunk-samples {limit}") == missing_chunk(path)
     expect everything_stored() == before
   }
 
-  expect run_command(ingest_bus) == CommandResult { stdout: bus_listing }
-  expect run_command("compact bus").exit_code == 0
+  expect run_command(ingest_rig) == CommandResult { stdout: rig_listing }
+  expect run_command("compact rig").exit_code == 0
 }
 
 test "whichever chunks are missing, compacting names one and changes nothing" with scenarios {
-  with_bus(() => {
+  with_rig(() => {
     lost = ["0", "20ns", "40ns"].filter(_ => each(false, true)).map(time => path_of_chunk(time))
     first = lost.first() else return
     for path in lost { remove_file(path) }
     if each(false, true) {
-      write_file("traces/bus/chunks/t5ps-0123456789abcdef.chunk", "unlisted")
+      write_file("traces/rig/chunks/t5ps-0123456789abcdef.chunk", "unlisted")
     }
 
     expect_no_compaction_without(first)
@@ -1108,31 +1109,31 @@ test "whichever chunks are missing, compacting names one and changes nothing" wi
 }
 
 test "a folder or a dead link in a chunk's place doesn't count as that chunk" with scenarios {
-  with_bus(() => {
+  with_rig(() => {
     path = path_of_chunk("40ns")
     remove_file(path)
     if each(true, false) {
       write_file("{path}/notes.txt", "x")
     } else {
-      name = path.trim_prefix("traces/bus/chunks/")
-      main_host().run_function(() => file_details.make_symlink("gone", "traces/bus/chunks/{name}"))
+      name = path.trim_prefix("traces/rig/chunks/")
+      main_host().run_function(() => file_details.make_symlink("gone", "traces/rig/chunks/{name}"))
     }
 
-    expect run_command("compact bus --chunk-samples 4") == missing_chunk(path)
+    expect run_command("compact rig --chunk-samples 4") == missing_chunk(path)
   })
 }
 
 test "if the whole folder of chunks is missing, compacting doesn't even make that" with scenarios {
-  with_bus(() => {
+  with_rig(() => {
     first = path_of_chunk("0")
-    main_host().run_function(() => io.remove_tree("traces/bus/chunks"))
+    main_host().run_function(() => io.remove_tree("traces/rig/chunks"))
     expect_no_compaction_without(first)
   })
 }
 
 test "a query that stops meets damage only as far as the next clock edge" with scenarios {
-  with_bus(() => {
-    command = "{query_bus} --setup 3ns --hold 0 --stop-after 1"
+  with_rig(() => {
+    command = "{query_rig} --setup 3ns --hold 0 --stop-after 1"
     stopped = run_command(command)
     expect stopped.stdout.ends_with("continue with --from 5.001ns\n")
     remove_file(path_of_chunk("40ns"))
@@ -1145,11 +1146,11 @@ test "a query that can't tell whether a clock edge is left gives an error, and n
   with_tool(() => {
     // The last chunk has the clock's second rise, and no edge of the data.
     input = "t,clk,data\n0,0,0\n10,2,4\n20,0,4\n30,2,4\n"
-    command = "ingest bus - --time-unit ns --threshold 1 --chunk-samples 2"
+    command = "ingest rig - --time-unit ns --threshold 1 --chunk-samples 2"
     expect run_command(command, input: input).exit_code == 0
     path = path_of_chunk("20ns")
     write_file(path, "")
-    expect run_command("{query_bus} --setup 3ns --hold 0 --stop-after 1") == CommandResult {
+    expect run_command("{query_rig} --setup 3ns --hold 0 --stop-after 1") == CommandResult {
       ..refusal("\"{path}\" is damaged"),
       stdout: "setup violation at 5ns, margin -500ps\n",
     }
@@ -1157,29 +1158,29 @@ test "a query that can't tell whether a clock edge is left gives an error, and n
 }
 
 test "a change clears away what a killed one left, and no one else's files" with scenarios {
-  with_bus(() => {
+  with_rig(() => {
     leftovers = [
       "t5ps-0123456789abcdef.chunk", ".t5ps-0123456789abcdef.chunk.7d3b35ce51760062.saving~",
     ]
     others = ["trigger.txt", "backup.chunk", "test.chunk", "t0ps-20d5fad78d882c42 (copy).chunk"]
-    for name in leftovers[..] + others { write_file("traces/bus/chunks/{name}", "x") }
+    for name in leftovers[..] + others { write_file("traces/rig/chunks/{name}", "x") }
 
     expect run_command(each(Use.replace, Use.compact).arguments).exit_code == 0
-    for name in leftovers { expect read_file_bytes("traces/bus/chunks/{name}") is none }
+    for name in leftovers { expect read_file_bytes("traces/rig/chunks/{name}") is none }
     for name in others {
-      expect read_file_bytes("traces/bus/chunks/{name}") is not none
+      expect read_file_bytes("traces/rig/chunks/{name}") is not none
     }
   })
 }
 
 test "a change leaves every file whose name is only like one of its own" with scenarios {
-  with_bus(() => {
+  with_rig(() => {
     chunk = "t5ps-0123456789abcdef.chunk"
     own = each(Text(chunk), ".{chunk}.7d3b35ce51760062.saving~")
 
     // The program puts none of these anywhere in a name.
     mark = each("x", "A", "+", " (copy)", "_old")
-    others = List.filled_by(own.size + 1, at => "traces/bus/chunks/{own[..at]}{mark}{own[at..]}")
+    others = List.filled_by(own.size + 1, at => "traces/rig/chunks/{own[..at]}{mark}{own[at..]}")
     for path in others { write_file(path, "x") }
 
     expect run_command(each(Use.replace, Use.compact).arguments).exit_code == 0
@@ -1187,31 +1188,31 @@ test "a change leaves every file whose name is only like one of its own" with sc
   })
 }
 
-// What `ingest_bus` saved in the first version. A change to the format that still reads its own
+// What `ingest_rig` saved in the first version. A change to the format that still reads its own
 // files would pass every other test and proof, so don't make these again.
 const first_format = embed "first_format/"
 
 test "a capture that the first version stored is still read, and known again" with scenarios {
-  with_bus(() => {
+  with_rig(() => {
     for (name, contents) in first_format {
-      write_file("old/bus/{if name == "index" { "" } else { "chunks/" }}{name}", contents)
+      write_file("old/rig/{if name == "index" { "" } else { "chunks/" }}{name}", contents)
     }
 
     for command in reading_commands() {
       expect run_command("--store old {command}") == run_command(command)
     }
 
-    expect run_command("--store old list") == CommandResult { stdout: bus_listing }
+    expect run_command("--store old list") == CommandResult { stdout: rig_listing }
     if each(false, true) {
-      expect run_command("--store old compact bus") == run_command("compact bus")
+      expect run_command("--store old compact rig") == run_command("compact rig")
       for command in reading_commands() {
         expect run_command("--store old {command}") == run_command(command)
       }
     }
 
-    renamed = bus_csv.replace("clk", "clock")
-    expect run_command("--store old ingest bus - --threshold 1", input: renamed)
+    renamed = rig_csv.replace("clk", "clock")
+    expect run_command("--store old ingest rig - --threshold 1", input: renamed)
       == refusal(other_names)
-    expect run_command("--store old {ingest_bus}") == CommandResult { stdout: bus_listing }
+    expect run_command("--store old {ingest_rig}") == CommandResult { stdout: rig_listing }
   })
 }
