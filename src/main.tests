@@ -8,7 +8,7 @@ import ./model { ChunkSize, Offset, Question, StopAfter }
 
 // The capture that most tests use. At 1 V, the clock rises at 5, 25 and 45 ns, and the data changes
 // at 2.5, 27.5 and 45 ns, so the last two edges are at the same time.
-const rig_csv = """
+pub const rig_csv = """
   time,clk,data
   0,0,0
   10e-9,2,4
@@ -20,17 +20,18 @@ const rig_csv = """
 
 const other_csv = "time,clk,data\n0,0,0\n1e-9,2,2\n2e-9,0,2\n"
 
-const rig_listing = """
+pub const rig_listing = """
   rig: 6 samples in 3 chunks, from 0ps to 50.001ns
     clk: 5 edges at 1 V
     data: 3 edges at 1 V
 
   """
 
-const ingest_rig = "ingest rig rig.csv --threshold 1 --chunk-samples 2"
+pub const ingest_rig = "ingest rig rig.csv --threshold 1 --chunk-samples 2"
+
 const query_rig = "query rig --clock clk --data data"
 
-fn with_tool(scene: fn()) {
+pub fn with_tool(scene: fn()) {
   scenarios.run(
     main,
     autostart: false,
@@ -39,7 +40,7 @@ fn with_tool(scene: fn()) {
   )
 }
 
-fn with_rig(scene: fn()) {
+pub fn with_rig(scene: fn()) {
   with_tool(() => {
     expect run_command(ingest_rig) == CommandResult { stdout: rig_listing }
     scene()
@@ -52,9 +53,11 @@ fn reading_commands() -> List<Text> {
 }
 
 // Returns what each of those commands gives now.
-fn read_back() -> List<CommandResult> { reading_commands().map(command => run_command(command)) }
+pub fn read_back() -> List<CommandResult> {
+  reading_commands().map(command => run_command(command))
+}
 
-fn refusal(message: Str) -> CommandResult {
+pub fn refusal(message: Str) -> CommandResult {
   CommandResult { exit_code: 2, stderr: "tracestore: {message}\n" }
 }
 
@@ -73,296 +76,7 @@ test "every capture is listed, in order, and nothing else is" with scenarios {
   })
 }
 
-test "a capture can come from standard input, with a unit and thresholds of its own"
-    with scenarios {
-  with_tool(() => {
-    command = "--store lab ingest a - --time-unit us --threshold b=3 --threshold -0.5"
-    listing = "a: 2 samples in 1 chunk, from -2us to 1.000001us\n  a: 1 edge at -0.5 V\n  b: 0 edges at 3 V\n"
-    expect run_command(command, input: "t,a,b\r\n-2,-1,-1\r\n\r\n1,2,2\r\n").stdout == listing
-    expect run_command("--store lab list").stdout == listing
-  })
-}
-
-test "a bad capture is refused, and isn't stored" with scenarios {
-  with_tool(() => {
-    command = "ingest a - --threshold 1 --chunk-samples 1"
-    expect run_command(command, input: each("", "t,a\n")) == refusal("the capture has no samples")
-    expect run_command(command, input: "t,a\n0,0\n1,0\n1,0\n")
-      == refusal("line 4: the time has to be at least 1 ps later than the one before")
-    expect run_command("list") == CommandResult {}
-  })
-}
-
-const row_numbers =
-  "line 1: the first column has no name, so it may be row numbers, and not the time"
-
-test "a CSV whose rows are numbered is refused, even with --replace" with scenarios {
-  input = each(
-    ",time,clk,data\n0,0,0,0\n1,10,2,4\n2,20,0,4\n3,30,2,0\n4,40,0,0\n5,50,2,0\n",
-    "\u{feff}\"\",\"time\",\"clk\",\"data\"\n\"0\",0,0,0\n\"1\",10,2,4\n\"2\",20,0,4\n",
-  )
-  with_rig(() => {
-    command = "ingest {each("new", "rig", "rig --replace")} - --time-unit ns --threshold 1"
-    expect run_command(command, input: input) == refusal(row_numbers)
-    expect run_command("list").stdout == rig_listing
-  })
-}
-
-test "a header may have spaces on either side of its quotes" with scenarios {
-  with_rig(() => {
-    spaced = rig_csv.replace("time,clk,data", `time, "clk" , "data" `)
-    expect run_command("ingest rig - --threshold 1 --chunk-samples 2", input: spaced)
-      == CommandResult { stdout: rig_listing }
-
-    input = ` "time" , "a,b" , "say ""hi"""` + "\n0,0,0\n10,2,0\n"
-    stdout = """
-      odd: 2 samples in 1 chunk, from 0ps to 10.001ns
-        a,b: 1 edge at 1 V
-        say "hi": 0 edges at 1 V
-
-      """
-    expect run_command("ingest odd - --time-unit ns --threshold 1", input: input)
-      == CommandResult { stdout }
-  })
-}
-
-test "a header in Latin-1 is refused for not being UTF-8" with scenarios {
-  with_tool(() => {
-    input = concat(["time (", [u8(0xb5)], "s),clk\n0,0\n"])
-    expect run_command("ingest a - --threshold 1", input: input)
-      == refusal("line 1: the header isn't UTF-8")
-  })
-}
-
-test "a row whose quotes aren't around one number is refused, by its line number" with scenarios {
-  (input, line) = each(
-    ("time,clk,data\n0,0,0\n10,\"1,5\"\n20,0,0\n", 3),
-    ("time,clk,data\n\"0,5\",0\n", 2),
-    ("time,clk,data\n0,0,0\n10,\"1.5,2\n", 3),
-    ("time,clk,data\n\"0\",\"0\",\"0\"\n\"10\",\"2\",\"4\"\n\"20\",\"0\",\"4", 4),
-  )
-  with_rig(() => {
-    expect run_command("ingest rig - --time-unit ns --threshold 1 --replace", input: input)
-      == refusal("line {line}: quotes have to be one pair around one number, with no comma inside")
-    expect run_command("list").stdout == rig_listing
-  })
-}
-
-test "quotes, spaces and tabs around a row's numbers change no sample" with scenarios {
-  with_tool(() => {
-    command = "ingest rig - --time-unit ns --threshold 1"
-    bare =
-      run_command(command, input: "time,clk,data\n0,0,0\n10,2,4\n20,0,4\n30,2,0\n40,0,0\n50,2,0")
-    expect bare.exit_code == 0
-
-    // Without --replace, only the same samples are accepted.
-    rows = "\"0\",\"0\",\"0\"\n \"10\" , \" 2 \",\t\"4\"\n20,0,\"4\" \n30,2,0\n40,0,0\n50,2,\"0\""
-    expect run_command(command, input: "time,clk,data\n{rows}") == bare
-  })
-}
-
-test "each signal needs a threshold, and each threshold a signal" with scenarios {
-  with_tool(() => {
-    expect run_command("ingest a rig.csv --threshold clk=1")
-      == refusal("the signal data needs a --threshold")
-    expect run_command("ingest a rig.csv --threshold 1 --threshold ck=1")
-      == refusal("--threshold names ck, which isn't in the header")
-    expect run_command("ingest a rig.csv --threshold high")
-      == refusal("--threshold takes volts, as in 1.65 or clk=1.65")
-  })
-}
-
-test "a capture's name can't leave the store" with scenarios {
-  with_tool(() => {
-    result = run_command("ingest {each("..", "a/b", "''")} rig.csv --threshold 1")
-    expect result.exit_code == 2 and result.stderr.contains("can only have letters")
-  })
-}
-
-test "a capture is only overwritten by its own samples, or with --replace" with scenarios {
-  with_rig(() => {
-    expect run_command("ingest rig other.csv --threshold 1")
-      == refusal("the capture rig has other samples. To overwrite it, add --replace")
-    expect run_command("list").stdout == rig_listing
-    expect run_command("ingest rig rig.csv --threshold 3").stdout.contains("clk: 0 edges at 3 V")
-    expect run_command("ingest rig other.csv --threshold 1 --replace").stdout.contains("3 samples")
-  })
-}
-
-test "the least change to one sample makes it another capture" with scenarios {
-  with_rig(() => {
-    // These are a picosecond, or one step of an F16, from the original.
-    row = each("30.001e-9,2,0", "30e-9,2.002,0", "30e-9,2,6e-8")
-    expect run_command("ingest rig - --threshold 1", input: rig_csv.replace("30e-9,2,0", row))
-      == refusal("the capture rig has other samples. To overwrite it, add --replace")
-  })
-}
-
-const other_names = "the capture rig has other signal names. To overwrite it, add --replace"
-
-test "the same rows under swapped names need --replace" with scenarios {
-  with_rig(() => {
-    swapped = rig_csv.replace("clk,data", "data,clk")
-    before = read_back()
-    expect run_command("ingest rig - --threshold 1", input: swapped) == refusal(other_names)
-    expect read_back() == before
-
-    expect run_command("ingest rig - --threshold 1 --replace", input: swapped).exit_code == 0
-    expect run_command("export rig").stdout.starts_with("time,data,clk\n")
-  })
-}
-
-// Any two of these differ, if only in order, in case, or in where one name ends.
-const signal_lists: List<List<Text>> = [
-  ["a"],
-  ["a", "b"],
-  ["b", "a"],
-  ["a", "B"],
-  ["c", "b"],
-  ["a", "b", "c"],
-  ["a", "c", "b"],
-  ["ab", "c"],
-  ["a", "bc"],
-  ["a,b", "c"],
-  ["a", "b,c"],
-]
-
-// Each column has volts of its own.
-fn csv_of(time_name: Str, names: [Text]) -> Text {
-  header = names.map(name => "\"{name.replace("\"", "\"\"")}\"").join(",")
-  row = List.filled_by(names.size, at => "{at}").join(",")
-  "{time_name},{header}\n0,{row}\n1,{row}\n"
-}
-
-test "without --replace, only the same names are accepted, and the export never changes"
-    with scenarios {
-  stored = signal_lists[each(0..signal_lists.size)]
-  with_tool(() => {
-    expect run_command("ingest rig - --threshold 1", input: csv_of("time", stored)).exit_code == 0
-    exported = run_command("export rig")
-    for names in signal_lists {
-      command = "ingest rig - --threshold 2 --chunk-samples 1"
-      result = run_command(command, input: csv_of("seconds", names))
-      if names == stored {
-        expect result.exit_code == 0
-      } else {
-        expect result.exit_code == 2 and result.stderr.contains("add --replace")
-      }
-
-      expect run_command("export rig") == exported
-    }
-  })
-}
-
-// A CSV writer or reader might treat any of these specially.
-const name_pieces: List<Text> = [
-  "",
-  " ",
-  ",",
-  "\"",
-  "'",
-  "=",
-  "-",
-  "#",
-  ";",
-  "\\",
-  "1",
-  "time",
-  "\u{a0}",
-  "\u{feff}",
-  "e\u{301}",
-]
-
-test "a capture's own export never needs --replace, whatever its signals are called"
-    with scenarios {
-  first = name_pieces[each(0..name_pieces.size)]
-  with_tool(() => {
-    command = "ingest rig - --threshold 1"
-    for second in name_pieces {
-      names: List<Text> = ["{first}{second}", "{first}x{second}"]
-      input = csv_of("t", names.filter(name => not name.is_blank()))
-      ingested = run_command("{command} --replace", input: input)
-      expect ingested.exit_code == 0
-      expect run_command(command, input: run_command("export rig").stdout) == ingested
-    }
-  })
-}
-
-fn wrong_count(expected: Int, found: Int) -> CommandResult {
-  refusal("--samples is {expected}, but the CSV has {found}")
-}
-
-const three_rows_csv = "time,clk,data\n0,0,0\n10e-9,2,4\n\n20e-9,0,4\n \n"
-
-test "a CSV with fewer samples than --samples doesn't replace a capture" with scenarios {
-  with_rig(() => {
-    before = read_back()
-    command = "ingest rig - --threshold 1 --chunk-samples 2 --replace --samples 6"
-    expect run_command(command, input: three_rows_csv) == wrong_count(6, 3)
-    expect read_back() == before
-  })
-}
-
-test "wherever an export is cut, --samples keeps the whole capture" with scenarios {
-  with_rig(() => {
-    whole = run_command("export rig").stdout
-    for size in 0..=whole.size {
-      result = run_command("ingest rig - --threshold 1 --replace --samples 6", input: whole[..size])
-
-      // The last line needs no newline, and its last number has only one digit.
-      expect result.exit_code == if size >= whole.size - 1 { 0 } else { 2 }
-      expect run_command("export rig").stdout == whole
-    }
-  })
-}
-
-test "an ingest stores just as many samples as --samples says, or changes nothing" with scenarios {
-  (expected, found, is_stored) = (each(1..=3), each(0..=4), each(true, false))
-  options = "--chunk-samples {each(1, 3)} {each("", "--replace")}"
-  csv = "time,a\n" + List.filled_by(found, at => "{at},2\n").join("")
-  with_tool(() => {
-    if is_stored {
-      expect run_command("ingest a other.csv --threshold 1").exit_code == 0
-    }
-
-    before = (run_command("chunks a"), run_command("export a"))
-    result = run_command("ingest a - --threshold 1 --samples {expected} {options}", input: csv)
-    if found == expected and (not is_stored or options.contains("--replace")) {
-      expect result.exit_code == 0 and run_command("export a") == CommandResult { stdout: csv }
-      return
-    }
-
-    // A wrong count is reported ahead of the need for --replace.
-    other_samples = refusal("the capture a has other samples. To overwrite it, add --replace")
-    expect result == if found == expected { other_samples } else { wrong_count(expected, found) }
-    expect (run_command("chunks a"), run_command("export a")) == before
-  })
-}
-
-test "--samples counts neither the header nor blank lines, and comes after a bad line"
-    with scenarios {
-  with_tool(() => {
-    command = "ingest a - --threshold 1 --samples"
-    expect run_command("{command} 3", input: "") == wrong_count(3, 0)
-    expect run_command("{command} {each(1, 4, 9)}", input: "{three_rows_csv}30e-9,2")
-      == refusal("line 7: a row needs a time, and one voltage for each signal")
-    expect run_command("{command} 3", input: three_rows_csv).stdout.starts_with("a: 3 samples")
-  })
-}
-
-test "--samples takes a whole number of at least 1" with scenarios {
-  with_tool(() => {
-    for count in ["0", "-6"] {
-      expect run_command("{ingest_rig} --samples={count}")
-        == refusal("--samples must be at least 1 (see --help)")
-    }
-
-    for count in ["6.5", "six"] {
-      expect run_command("{ingest_rig} --samples={count}")
-        == refusal("--samples has to be an integer (see --help)")
-    }
-  })
-}
+pub const other_names = "the capture rig has other signal names. To overwrite it, add --replace"
 
 // Leaves out the hash in each file's name.
 fn chunks_of(arguments: Str) -> List<Text> {
@@ -404,15 +118,6 @@ test "ingesting the stored samples gives the same chunks as ingesting the origin
     expect run_command("ingest a {options}", input: original).stdout.contains("a,b: 3 edges")
     expect run_command("ingest b {options}", input: run_command("export a").stdout).exit_code == 0
     expect run_command("chunks a") == run_command("chunks b")
-  })
-}
-
-test "an export has the same samples as a capture that has a negative zero" with scenarios {
-  with_tool(() => {
-    command = "ingest a - --threshold 1"
-    ingested = run_command(command, input: "t,a\n0,{each("-0.000", "-1e-9")}\n1,2\n")
-    expect ingested.exit_code == 0
-    expect run_command(command, input: run_command("export a").stdout) == ingested
   })
 }
 
