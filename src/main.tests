@@ -2,7 +2,7 @@
 import file_details
 import server/scenarios {
   CommandResult, check_all_or_nothing, check_concurrent, main_host, read_file_bytes, remove_file,
-  run_command, start_command, write_file,
+  run_command, write_file,
 }
 import ./model { ChunkSize, Offset, Question, StopAfter }
 
@@ -29,7 +29,7 @@ pub const rig_listing = """
 
 pub const ingest_rig = "ingest rig rig.csv --threshold 1 --chunk-samples 2"
 
-const query_rig = "query rig --clock clk --data data"
+pub const query_rig = "query rig --clock clk --data data"
 
 pub fn with_tool(scene: fn()) {
   scenarios.run(
@@ -121,401 +121,7 @@ test "ingesting the stored samples gives the same chunks as ingesting the origin
   })
 }
 
-test "a query lists each violation, and then the worst margins" with scenarios {
-  with_rig(() => {
-    stdout = """
-      setup violation at 5ns, margin -500ps
-      hold violation at 25ns, margin -1.5ns
-      setup violation at 45ns, margin -3ns
-      hold violation at 45ns, margin -4ns
-      clock edges judged: 3
-      setup: 2 violations, worst margin -3ns at 45ns
-      hold: 2 violations, worst margin -4ns at 45ns
-
-      """
-    expect run_command("{query_rig} --setup 3ns --hold 4ns")
-      == CommandResult { exit_code: 1, stdout }
-  })
-}
-
-test "a span with no violation exits with 0, and still has its margins" with scenarios {
-  with_rig(() => {
-    stdout = """
-      clock edges judged: 1
-      setup: 0 violations, worst margin 1.5ns at 35ns
-      hold: 0 violations, worst margin 4ns at 35ns
-
-      """
-    expect run_command("{query_rig} --setup 6ns --hold 6ns --edge falling --from 16ns --to 1h")
-      == CommandResult { stdout }
-  })
-}
-
-const no_edge_message = "tracestore: no clock edge was judged\n"
-
-test "a query that judged no clock edge exits with 3, and says so" with scenarios {
-  // The clock never reaches 3 V. The spans are outside the capture, between two edges and empty.
-  (threshold, span) = each(
-    (3, ""),
-    (1, "--from 1h"),
-    (1, "--to -1ns"),
-    (1, "--from 6ns --to 25ns"),
-    (1, "--from 5ns --to 5ns"),
-  )
-  with_tool(() => {
-    expect run_command("ingest rig rig.csv --threshold {threshold}").exit_code == 0
-    stdout = """
-      clock edges judged: 0
-      setup: 0 violations, no margin measured
-      hold: 0 violations, no margin measured
-
-      """
-    expect run_command("{query_rig} --setup 3ns --hold 4ns {span}")
-      == CommandResult { exit_code: 3, stdout, stderr: no_edge_message }
-  })
-}
-
-test "one judged clock edge passes, even with steady data and a window off the capture"
-    with scenarios {
-  with_tool(() => {
-    ingested = run_command("ingest rig - --threshold 1", input: "t,clk,data\n0,0,0\n2,2,0\n")
-    expect ingested.exit_code == 0
-    stdout = """
-      clock edges judged: 1
-      setup: 0 violations, no margin measured
-      hold: 0 violations, no margin measured
-      windows that run off the capture: 1
-
-      """
-    expect run_command("{query_rig} --setup 1h --hold 1h") == CommandResult { stdout }
-  })
-}
-
-test "a query whose output was lost says why, and exits with 2" with scenarios {
-  with_rig(() => {
-    Stdout.flush.answer_next(:failed(:full))
-    result = run_command("{query_rig} --setup 3ns --hold 4ns {each("", "--stop-after 1")}")
-    expect result.exit_code == 2
-    expect result.stderr == "tracestore: \"standard output\": the disk is full\n"
-  })
-}
-
-test "a closed pipe ends a query quietly, with or without violations" with scenarios {
-  with_rig(() => {
-    query = start_command("{query_rig} {each("--setup 3ns --hold 4ns", "--setup 0 --hold 0")}")
-    query.close_output()
-    expect query.wait_for_exit(1s) == 141 and query.stderr() == ""
-  })
-}
-
-test "a query that makes no sense is refused" with scenarios {
-  with_rig(() => {
-    expect run_command("{query_rig} --setup -1ns --hold 0") == refusal("--setup can't be negative")
-    expect run_command("{query_rig} --setup 0 --hold -1ns") == refusal("--hold can't be negative")
-    expect run_command("query rig --clock clk --data d7 --setup 0 --hold 0")
-      == refusal("the capture has no signal named d7")
-    expect run_command("query rig --clock clk --data clk --setup 0 --hold 0")
-      == refusal("--clock and --data name the same signal")
-  })
-}
-
-test "the longest limits don't overflow, and their windows are counted as incomplete"
-    with scenarios {
-  with_rig(() => {
-    result = run_command("{query_rig} --setup 4e6s --hold 4e6s --from -4e6s --to 4e6s")
-    expect result.stdout.contains("setup: 3 violations, worst margin -4000000s at 45ns\n")
-    expect result.stdout.ends_with("windows that run off the capture: 3\n")
-  })
-}
-
-// At 1 V, the clock rises at 5 ns and every 20 ns after, and the data changes at 2.5, 27.5 and 68
-// ns.
-const late_csv = """
-  time,clk,data
-  0,0,0
-  10,2,4
-  20,0,4
-  30,2,0
-  40,0,0
-  50,2,0
-  60,0,0
-  70,2,1.25
-  80,0,1.25
-  90,2,1.25
-  """
-
-fn with_late(scene: fn()) {
-  with_tool(() => {
-    stdout = """
-      late: 10 samples in 4 chunks, from 0ps to 90.001ns
-        clk: 9 edges at 1 V
-        data: 3 edges at 1 V
-
-      """
-    command = "ingest late - --time-unit ns --threshold 1 --chunk-samples 3"
-    expect run_command(command, input: late_csv) == CommandResult { stdout }
-    scene()
-  })
-}
-
-fn query_late(options: Str) -> CommandResult {
-  run_command("query late --clock clk --data data --hold 4ns {options}")
-}
-
-test "a query stops after N violations, and the next goes on from where it says" with scenarios {
-  with_late(() => {
-    first = """
-      setup violation at 5ns, margin -500ps
-      clock edges judged: 1
-      setup: 1 violation, worst margin -500ps at 5ns
-      hold: 0 violations, worst margin 18.5ns at 5ns
-      stopped early, continue with --from 5.001ns
-
-      """
-    expect query_late("--setup 3ns --stop-after 1") == CommandResult { exit_code: 1, stdout: first }
-
-    second = """
-      hold violation at 25ns, margin -1.5ns
-      hold violation at 65ns, margin -1ns
-      clock edges judged: 3
-      setup: 0 violations, worst margin 14.5ns at 45ns
-      hold: 2 violations, worst margin -1.5ns at 25ns
-      stopped early, continue with --from 65.001ns
-
-      """
-    expect query_late("--setup 3ns --stop-after 2 --from 5.001ns")
-      == CommandResult { exit_code: 1, stdout: second }
-
-    last = """
-      clock edges judged: 1
-      setup: 0 violations, worst margin 14ns at 85ns
-      hold: 0 violations, no margin measured
-
-      """
-    expect query_late("--setup 3ns --stop-after 2 --from 65.001ns")
-      == CommandResult { stdout: last }
-  })
-}
-
-test "a query has only stopped early if its span has another clock edge of the kind asked for"
-    with scenarios {
-  (edge, judged, ending) =
-    each(("rising", 4, ""), ("both", 7, "stopped early, continue with --from 65.001ns\n"))
-  with_late(() => {
-    stdout = """
-      setup violation at 5ns, margin -500ps
-      hold violation at 25ns, margin -1.5ns
-      hold violation at 65ns, margin -1ns
-      clock edges judged: {judged}
-      setup: 1 violation, worst margin -500ps at 5ns
-      hold: 2 violations, worst margin -1.5ns at 25ns
-      {ending}
-      """
-    expect query_late("--setup 3ns --stop-after 3 --edge {edge} --to 85ns")
-      == CommandResult { exit_code: 1, stdout }
-  })
-}
-
-test "the line that says where to go on comes after the whole summary" with scenarios {
-  with_late(() => {
-    stdout = """
-      setup violation at 5ns, margin -3.5ns
-      hold violation at 25ns, margin -1.5ns
-      clock edges judged: 2
-      setup: 1 violation, worst margin -3.5ns at 5ns
-      hold: 1 violation, worst margin -1.5ns at 25ns
-      windows that run off the capture: 1
-      stopped early, continue with --from 25.001ns
-
-      """
-    expect query_late("--setup 6ns --stop-after 2") == CommandResult { exit_code: 1, stdout }
-  })
-}
-
-test "a query prints every violation at the time where it stops, since the next starts later"
-    with scenarios {
-  with_tool(() => {
-    // At 10 ns the clock touches its threshold, so it both rises and falls, and the data changes.
-    input = "t,clk,data\n0,0,0\n10,1,1\n20,0,2\n30,2,2\n"
-    command = "ingest rig - --time-unit ns --threshold 1 --chunk-samples {each(1, 4)}"
-    expect run_command(command, input: input).exit_code == 0
-
-    stdout = """
-      setup violation at 10ns, margin -1ns
-      hold violation at 10ns, margin -2ns
-      setup violation at 10ns, margin -1ns
-      hold violation at 10ns, margin -2ns
-      clock edges judged: 2
-      setup: 2 violations, worst margin -1ns at 10ns
-      hold: 2 violations, worst margin -2ns at 10ns
-      stopped early, continue with --from 10.001ns
-
-      """
-    expect run_command("{query_rig} --setup 1ns --hold 2ns --edge both --stop-after {each(1..=4)}")
-      == CommandResult { exit_code: 1, stdout }
-  })
-}
-
-test "--stop-after takes a whole number of at least 1" with scenarios {
-  with_late(() => {
-    for count in ["0", "-1"] {
-      expect query_late("--setup 3ns --stop-after {count}")
-        == refusal("--stop-after must be at least 1 (see --help)")
-    }
-
-    for count in ["1.5", "few", "''"] {
-      expect query_late("--setup 3ns --stop-after {count}")
-        == refusal("--stop-after has to be an integer (see --help)")
-    }
-
-    expect query_late("--setup 3ns --stop-after {Int.max_value()}") == query_late("--setup 3ns")
-  })
-}
-
-// At their own thresholds, `clk` rises at 8 and 28 ns, and `d0` changes at 7.5 and 32.5 ns.
-const wide_csv = """
-  time,d1,d0,enable,clk
-  0,5,-2,0,0
-  10,0,0,5,1.25
-  20,5,0,5,0
-  30,0,0,0,1.25
-  40,5,-2,0,1.25
-  """
-
-test "a query uses the signals that it names, each at its own threshold" with scenarios {
-  with_tool(() => {
-    // A signal's own threshold beats the default wherever it stands, and the later of two counts.
-    thresholds =
-      "--threshold clk=3 --threshold 9 --threshold d0=-0.5 --threshold clk=1 --threshold 2.5"
-    command = "ingest a - --time-unit ns {thresholds} --chunk-samples {each(1, 2, 5)}"
-    expect run_command(command, input: wide_csv).exit_code == 0
-
-    stdout = """
-      setup violation at 8ns, margin -500ps
-      hold violation at 28ns, margin -1.5ns
-      clock edges judged: 2
-      setup: 1 violation, worst margin -500ps at 8ns
-      hold: 1 violation, worst margin -1.5ns at 28ns
-
-      """
-    expect run_command("query a --clock clk --data d0 --setup 1ns --hold 6ns")
-      == CommandResult { exit_code: 1, stdout }
-  })
-}
-
-// At 2 V, each signal has noise at the threshold, and the capture cuts the clock's last rise short.
-const noisy_csv = """
-  time,clk,data
-  0,0,2.5
-  10,2.5,0
-  20,1.5,0
-  30,2.5,2.5
-  40,2.5,1.5
-  50,3,0
-  60,1,0
-  70,3,0
-  80,0,0
-  90,2.5,4
-  """
-
-const noisy_signals = """
-    clk: 3 edges at 2 V, hysteresis 2 V, 4 crossings ignored
-    data: 2 edges at 2 V, hysteresis 2 V, 2 crossings ignored
-
-  """
-
-const query_noisy = "query noisy --clock clk --data data --setup 4ns --hold 4ns"
-
-fn ingest_noisy(options: Str) -> CommandResult {
-  run_command("ingest noisy - --time-unit ns --threshold 2 {options}", input: noisy_csv)
-}
-
-fn noisy_listing(chunks: Str, signals: Str) -> CommandResult {
-  CommandResult { stdout: "noisy: 10 samples in {chunks}, from 0ps to 90.001ns\n{signals}" }
-}
-
-fn with_noisy(scene: fn()) {
-  with_tool(() => {
-    expect ingest_noisy("--hysteresis 2 --chunk-samples 1")
-      == noisy_listing("10 chunks", noisy_signals)
-    scene()
-  })
-}
-
-test "with hysteresis, a query judges only the edges, before and after compacting" with scenarios {
-  with_noisy(() => {
-    expect run_command("list") == noisy_listing("10 chunks", noisy_signals)
-    if each(false, true) {
-      expect run_command("compact noisy") == noisy_listing("1 chunk", noisy_signals)
-    }
-
-    whole = """
-      setup violation at 88ns, margin -1ns
-      clock edges judged: 2
-      setup: 1 violation, worst margin -1ns at 88ns
-      hold: 0 violations, worst margin 56ns at 25ns
-      windows that run off the capture: 1
-
-      """
-    expect run_command(query_noisy) == CommandResult { exit_code: 1, stdout: whole }
-
-    // The clock only settles at 50 ns, but its edge is in this span.
-    start = """
-      clock edges judged: 1
-      setup: 0 violations, worst margin 19ns at 25ns
-      hold: 0 violations, worst margin 56ns at 25ns
-
-      """
-    expect run_command("{query_noisy} --edge both --to 30ns") == CommandResult { stdout: start }
-  })
-}
-
-test "a signal's own hysteresis beats the default, and the later of two counts" with scenarios {
-  with_noisy(() => {
-    earlier = each("", "--hysteresis data=3 --hysteresis 9")
-    signals = """
-        clk: 3 edges at 2 V, hysteresis 2 V, 4 crossings ignored
-        data: 4 edges at 2 V, hysteresis 0.5 V, 0 crossings ignored
-
-      """
-    expect ingest_noisy("{earlier} --hysteresis data=0.5 --hysteresis 2 --chunk-samples 3")
-      == noisy_listing("4 chunks", signals)
-
-    stdout = """
-      hold violation at 25ns, margin -1ns
-      setup violation at 88ns, margin -1ns
-      clock edges judged: 3
-      setup: 1 violation, worst margin -1ns at 88ns
-      hold: 1 violation, worst margin -1ns at 25ns
-      windows that run off the capture: 1
-
-      """
-    expect run_command("{query_noisy} --edge both") == CommandResult { exit_code: 1, stdout }
-  })
-}
-
-test "ingesting again carries no hysteresis over, and one of 0 isn't shown" with scenarios {
-  with_noisy(() => {
-    clock = "  clk: 3 edges at 2 V, hysteresis 2 V, 4 crossings ignored\n"
-    expect ingest_noisy("--hysteresis clk=2")
-      == noisy_listing("1 chunk", "{clock}  data: 4 edges at 2 V\n")
-    expect ingest_noisy(each("", "--hysteresis 0", "--hysteresis -0", "--hysteresis 1e-9"))
-      == noisy_listing("1 chunk", "  clk: 7 edges at 2 V\n  data: 4 edges at 2 V\n")
-  })
-}
-
-test "a hysteresis that's negative, malformed or for no signal changes nothing" with scenarios {
-  with_noisy(() => {
-    for value in ["-0.5", "clk=-1e-9", "wide", "clk=", "nan", "1e9"] {
-      expect ingest_noisy("--hysteresis={value}")
-        == refusal("--hysteresis takes volts that aren't negative, as in 0.2 or clk=0.2")
-    }
-
-    expect ingest_noisy("--hysteresis ck=1")
-      == refusal("--hysteresis names ck, which isn't in the header")
-    expect run_command("list") == noisy_listing("10 chunks", noisy_signals)
-  })
-}
+pub const no_edge_message = "tracestore: no clock edge was judged\n"
 
 fn expect_stored(result: CommandResult, capture: model.Capture) {
   expect result.exit_code == 0 and result.stdout.cut('\n').1 == model.signal_listing(capture)
@@ -681,7 +287,7 @@ test "a change of hysteresis and another command act as if one ran after the oth
   with_rig(() => check_concurrent(widen_rig, other.arguments, reads: reading_commands() + ["list"]))
 }
 
-fn path_of_chunk(time: Str) -> Text {
+pub fn path_of_chunk(time: Str) -> Text {
   name = run_command("chunks rig --at {time}").stdout.trim().cut_last(' ').1 else panic("no chunk")
   "traces/rig/chunks/{name}"
 }
@@ -833,32 +439,6 @@ test "if the whole folder of chunks is missing, compacting doesn't even make tha
     first = path_of_chunk("0")
     main_host().run_function(() => io.remove_tree("traces/rig/chunks"))
     expect_no_compaction_without(first)
-  })
-}
-
-test "a query that stops meets damage only as far as the next clock edge" with scenarios {
-  with_rig(() => {
-    command = "{query_rig} --setup 3ns --hold 0 --stop-after 1"
-    stopped = run_command(command)
-    expect stopped.stdout.ends_with("continue with --from 5.001ns\n")
-    remove_file(path_of_chunk("40ns"))
-    expect run_command(command) == stopped
-  })
-}
-
-test "a query that can't tell whether a clock edge is left gives an error, and no summary"
-    with scenarios {
-  with_tool(() => {
-    // The last chunk has the clock's second rise, and no edge of the data.
-    input = "t,clk,data\n0,0,0\n10,2,4\n20,0,4\n30,2,4\n"
-    command = "ingest rig - --time-unit ns --threshold 1 --chunk-samples 2"
-    expect run_command(command, input: input).exit_code == 0
-    path = path_of_chunk("20ns")
-    write_file(path, "")
-    expect run_command("{query_rig} --setup 3ns --hold 0 --stop-after 1") == CommandResult {
-      ..refusal("\"{path}\" is damaged"),
-      stdout: "setup violation at 5ns, margin -500ps\n",
-    }
   })
 }
 
