@@ -1,8 +1,6 @@
 // These tests run the real main on a simulated machine.
-import file_details
 import server/scenarios {
-  CommandResult, check_all_or_nothing, check_concurrent, main_host, read_file_bytes, remove_file,
-  run_command, write_file,
+  CommandResult, check_all_or_nothing, check_concurrent, read_file_bytes, run_command, write_file,
 }
 import ./model { ChunkSize, Offset, Question, StopAfter }
 
@@ -61,64 +59,11 @@ pub fn refusal(message: Str) -> CommandResult {
   CommandResult { exit_code: 2, stderr: "tracestore: {message}\n" }
 }
 
-test "an ingested capture is listed" with scenarios {
-  with_rig(() => {
-    expect run_command("list") == CommandResult { stdout: rig_listing }
-  })
-}
-
-test "every capture is listed, in order, and nothing else is" with scenarios {
-  with_rig(() => {
-    listing = run_command("ingest adc other.csv --threshold 1").stdout
-    write_file("traces/notes.txt", "not a capture")
-    write_file("traces/photos/rig.png", "nor is this")
-    expect run_command("list") == CommandResult { stdout: listing + rig_listing }
-  })
-}
-
 pub const other_names = "the capture rig has other signal names. To overwrite it, add --replace"
 
 // Leaves out the hash in each file's name.
-fn chunks_of(arguments: Str) -> List<Text> {
+pub fn chunks_of(arguments: Str) -> List<Text> {
   run_command("chunks {arguments}").stdout.lines().map(line => Text(line.cut_last('-').0))
-}
-
-test "a time is looked up in the chunk that contains it" with scenarios {
-  with_rig(() => {
-    first = "from 0ps to 20ns: 2 samples in t0ps"
-    second = "from 20ns to 40ns: 2 samples in t20000ps"
-    third = "from 40ns to 50.001ns: 2 samples in t40000ps"
-    expect chunks_of("rig") == [first, second, third]
-    expect chunks_of("rig --at 19.999ns") == [first] and chunks_of("rig --at 20ns") == [second]
-    expect chunks_of("rig --at 50ns") == [third]
-    for outside in ["-1ps", "50.001ns"] {
-      expect run_command("chunks rig --at {outside}")
-        == refusal("no chunk contains {outside}, which is outside the capture")
-    }
-
-    expect run_command("chunks rig --at 20").stderr.contains("a time such as 2.5ns")
-    expect run_command("chunks car") == refusal("the store has no capture named car")
-  })
-}
-
-test "a span's samples are exported" with scenarios {
-  with_rig(() => {
-    expect run_command("export rig --from 10ns --to 40ns")
-      == CommandResult { stdout: "time,clk,data\n0.00000001,2,4\n0.00000002,0,4\n0.00000003,2,0\n" }
-    expect run_command("export rig --from 1h") == CommandResult { stdout: "time,clk,data\n" }
-    expect run_command("export rig --from 2ns --to 1ns") == refusal("--from is after --to")
-  })
-}
-
-test "ingesting the stored samples gives the same chunks as ingesting the original" with scenarios {
-  with_tool(() => {
-    // An F16 can't tell 1.64995 from the threshold, so the edges depend on how it's stored.
-    original = "t,\"a,b\"\n-1e-9,0.1\n1.0000004e-9,1.64995\n2.7e-9,1.6\n3e-9,3.31\n"
-    options = "- --threshold 1.65 --chunk-samples 3"
-    expect run_command("ingest a {options}", input: original).stdout.contains("a,b: 3 edges")
-    expect run_command("ingest b {options}", input: run_command("export a").stdout).exit_code == 0
-    expect run_command("chunks a") == run_command("chunks b")
-  })
 }
 
 pub const no_edge_message = "tracestore: no clock edge was judged\n"
@@ -215,20 +160,6 @@ test "each page of a query matches the model, and together they have all its vio
   })
 }
 
-test "compacting merges the neighbors that fit, and splits nothing" with scenarios {
-  with_rig(() => {
-    expect run_command("compact rig --chunk-samples {each(1, 3)}").stdout == rig_listing
-    expect run_command("compact rig --chunk-samples 4").stdout.contains("6 samples in 2 chunks")
-    expect chunks_of("rig")
-      == ["from 0ps to 40ns: 4 samples in t0ps", "from 40ns to 50.001ns: 2 samples in t40000ps"]
-    expect run_command("compact rig").stdout.contains("6 samples in 1 chunk,")
-    expect run_command("compact car") == refusal("the store has no capture named car")
-
-    // It's still known as the same capture.
-    expect run_command(ingest_rig) == CommandResult { stdout: rig_listing }
-  })
-}
-
 test "compacting changes no sample and no answer" (
   capture: model.Capture,
   size: ChunkSize,
@@ -290,156 +221,6 @@ test "a change of hysteresis and another command act as if one ran after the oth
 pub fn path_of_chunk(time: Str) -> Text {
   name = run_command("chunks rig --at {time}").stdout.trim().cut_last(' ').1 else panic("no chunk")
   "traces/rig/chunks/{name}"
-}
-
-test "a damaged file gives the right answer or an error, and an ingest mends it" with scenarios {
-  with_rig(() => {
-    expected = read_back()
-    path = if each(true, false) { Text("traces/rig/index") } else { path_of_chunk("20ns") }
-    original = read_file_bytes(path) else panic("it was just saved")
-    is_cut_off = each(true, false)
-    for at in 0..original.size {
-      var damaged = copy original
-      if is_cut_off { damaged.truncate(at) } else { damaged[at] ^= 4 }
-      write_file(path, damaged)
-
-      results = read_back()
-      expect results != expected
-      for position, result in results {
-        if result == expected[position] { continue }
-        expect result.exit_code == 2 and result.stderr == "tracestore: \"{path}\" is damaged\n"
-        expect expected[position].stdout.starts_with(result.stdout)
-      }
-
-      // Compacting mustn't give the damage a new checksum.
-      expect run_command("compact rig") == refusal("\"{path}\" is damaged")
-    }
-
-    expect run_command("{ingest_rig} --replace").exit_code == 0
-    expect read_back() == expected
-  })
-}
-
-test "a damaged capture doesn't hide the others from the list" with scenarios {
-  with_rig(() => {
-    expect run_command("ingest adc other.csv --threshold 1").exit_code == 0
-    write_file("traces/adc/index", "x")
-    expect run_command("list")
-      == CommandResult { ..refusal("\"traces/adc/index\" is damaged"), stdout: rig_listing }
-  })
-}
-
-type Condition = good | damaged | index_denied | folder_denied
-
-test "the list has every good capture, and an error for each of the others" with scenarios {
-  with_tool(() => {
-    var stdout = "", bad = List<Text>()
-    for name in ["a", "b", "c"] {
-      listing = run_command("ingest {name} other.csv --threshold 1").stdout
-      condition = each(Condition.all)
-      match condition {
-        :good => stdout.add(listing)
-        :damaged => write_file("traces/{name}/index", "x")
-        :index_denied => main_host().edit_disk(disk => disk.denied.push("traces/{name}/index"))
-        :folder_denied => main_host().edit_disk(disk => disk.denied.push("traces/{name}"))
-      }
-
-      if condition != :good { bad.push(name) }
-    }
-
-    result = run_command("list")
-    expect result.stdout == stdout and result.exit_code == (if bad.is_empty() { 0 } else { 2 })
-    errors = result.stderr.lines()
-    expect errors.size == bad.size
-    for at, name in bad { expect errors[at].starts_with("tracestore: \"traces/{name}") }
-  })
-}
-
-test "a missing chunk is an error" with scenarios {
-  with_rig(() => {
-    remove_file(path_of_chunk("20ns"))
-    result = run_command("{query_rig} --setup 0 --hold 0")
-    expect result.exit_code == 2 and result.stderr.contains("no such file")
-  })
-}
-
-fn missing_chunk(path: Str) -> CommandResult { refusal("\"{path}\" is missing") }
-
-test "compacting under an old index removes nothing, so the right index still mends the capture"
-    with scenarios {
-  with_tool(() => {
-    expect run_command("ingest rig rig.csv --threshold 1").exit_code == 0
-    old_chunk = path_of_chunk("0")
-    old_index = read_file_bytes("traces/rig/index") else panic("it was just saved")
-    expect run_command(ingest_rig).exit_code == 0
-    right_index = read_file_bytes("traces/rig/index") else panic("it was just saved")
-    before = read_back()
-
-    write_file("traces/rig/index", old_index)
-    expect run_command("compact rig") == missing_chunk(old_chunk)
-
-    write_file("traces/rig/index", right_index)
-    expect read_back() == before
-  })
-}
-
-// Every file and folder in the store, with when it was last written and what it holds.
-fn everything_stored() -> List<(Text, io.Stat, List<u8>?)> {
-  entries = main_host().run_function(() => {
-    io.walk("traces", _ => true).map(entry => (entry.name, entry.stat))
-  })
-
-  entries.map(((name, stat)) => (name, stat, read_file_bytes("traces/{name}")))
-}
-
-// Checks that compacting names this chunk and changes nothing, and that an ingest then mends it.
-fn expect_no_compaction_without(path: Str) {
-  before = everything_stored()
-
-  // These merge none of the chunks, the first two, and all three.
-  for limit in [1, 4, 6] {
-    expect run_command("compact rig --chunk-samples {limit}") == missing_chunk(path)
-    expect everything_stored() == before
-  }
-
-  expect run_command(ingest_rig) == CommandResult { stdout: rig_listing }
-  expect run_command("compact rig").exit_code == 0
-}
-
-test "whichever chunks are missing, compacting names one and changes nothing" with scenarios {
-  with_rig(() => {
-    lost = ["0", "20ns", "40ns"].filter(_ => each(false, true)).map(time => path_of_chunk(time))
-    first = lost.first() else return
-    for path in lost { remove_file(path) }
-    if each(false, true) {
-      write_file("traces/rig/chunks/t5ps-0123456789abcdef.chunk", "unlisted")
-    }
-
-    expect_no_compaction_without(first)
-  })
-}
-
-test "a folder or a dead link in a chunk's place doesn't count as that chunk" with scenarios {
-  with_rig(() => {
-    path = path_of_chunk("40ns")
-    remove_file(path)
-    if each(true, false) {
-      write_file("{path}/notes.txt", "x")
-    } else {
-      name = path.trim_prefix("traces/rig/chunks/")
-      main_host().run_function(() => file_details.make_symlink("gone", "traces/rig/chunks/{name}"))
-    }
-
-    expect run_command("compact rig --chunk-samples 4") == missing_chunk(path)
-  })
-}
-
-test "if the whole folder of chunks is missing, compacting doesn't even make that" with scenarios {
-  with_rig(() => {
-    first = path_of_chunk("0")
-    main_host().run_function(() => io.remove_tree("traces/rig/chunks"))
-    expect_no_compaction_without(first)
-  })
 }
 
 test "a change clears away what a killed one left, and no one else's files" with scenarios {
