@@ -1,5 +1,6 @@
-// A slow and obvious version of a query, which knows nothing of chunks and calls none of the
-// program's code. Times are in picoseconds.
+// A slow and obvious model of what the program prints: a capture's listing, its export and the
+// answer to a query. It knows nothing of chunks, and calls none of the program's code. Times are in
+// picoseconds.
 
 // With so few values, ties are common, and so are windows that cover several chunks.
 type Gap = Int where 1 <= it <= 6
