@@ -1,6 +1,6 @@
 // The commands that show what's stored: list, chunks and export.
-import server/scenarios { CommandResult, run_command, write_file }
-import /src/main { chunks_of, refusal, rig_listing, with_rig, with_tool }
+import server/scenarios { CommandResult, run_command, start_command, write_file }
+import /src/main { chunks_of, ingest_rig, refusal, rig_listing, with_rig, with_tool }
 
 test "an ingested capture is listed" with scenarios {
   with_rig(() => {
@@ -52,5 +52,23 @@ test "ingesting the stored samples gives the same chunks as ingesting the origin
     expect run_command("ingest a {options}", input: original).stdout.contains("a,b: 3 edges")
     expect run_command("ingest b {options}", input: run_command("export a").stdout).exit_code == 0
     expect run_command("chunks a") == run_command("chunks b")
+  })
+}
+
+test "a closed pipe is an error for a short answer, and ends a long one quietly" with scenarios {
+  (command, is_short) = each(
+    ("list", true),
+    (ingest_rig, true),
+    ("compact rig", true),
+    ("chunks rig --at 0", true),
+    ("chunks rig", false),
+    ("export rig", false),
+  )
+  with_rig(() => {
+    running = start_command(command)
+    running.close_output()
+    expect running.wait_for_exit(1s) == if is_short { 2 } else { 141 }
+    expect running.stderr()
+      == if is_short { refusal(`"standard output": it's closed`).stderr } else { "" }
   })
 }
