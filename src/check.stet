@@ -6,6 +6,7 @@ import timing/margins { Side, Verdict }
 import timing/summing { Summary }
 import timing/sweep { Findings, Query, StoredEdges, Unreadable }
 import waveform/edges { Edge }
+import ./output
 import ./report
 
 type EdgeFiles { capture: read Capture, index: read Index }
@@ -48,7 +49,7 @@ fn print_if_violated(verdict: Verdict, side: Side) {
   claim printed() == line_for(verdict, side)
 
   if verdict.margin(side) is some(margin) and margins.is_violation(margin) {
-    Console.print(report.violation(side, verdict.time, margin))
+    output.buffer_line(report.violation(side, verdict.time, margin))
   }
 }
 

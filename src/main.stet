@@ -1,5 +1,4 @@
-// The command line. It exits with 1 if a query found a violation, with 2 if it couldn't do what was
-// asked, and with 3 if a query judged no clock edge.
+// The command line: its options, its commands and its exit codes.
 import cli
 import error
 import io
@@ -15,7 +14,14 @@ import ./arguments { TimeText }
 import ./check
 import ./export
 import ./ingest
+import ./output
 import ./report
+
+// The claims below spell these numbers out, so that they check them too.
+const exit_success: u8 = 0
+const exit_violation: u8 = 1       // a query found a violation
+const exit_failure: u8 = 2         // the command couldn't do what was asked
+const exit_nothing_judged: u8 = 3  // a query judged no clock edge
 
 // Stores captured waveforms in chunks, and checks their setup and hold timing.
 data Options {
@@ -113,7 +119,7 @@ fn run_ingest(folder: Path, name: Name, file: Path?, options: Ingest) {
     built
   })
 
-  io.write_stdout(report.capture(name, index))
+  output.print_short(report.capture(name, index))
 }
 
 fn stored_index(capture: Capture) -> Index? {
@@ -169,7 +175,7 @@ fn run_query(folder: Path, name: Name, options: Query) -> u8 {
   limits = arguments.limits(options.setup, options.hold)
   if options.clock == options.data { fail error.other("--clock and --data name the same signal") }
 
-  var exit_code: u8 = 0
+  var exit_code = exit_success
   store.read(folder, name, (capture, index) => {
     clock = signal_named(index, options.clock)
     data = signal_named(index, options.data)
@@ -185,10 +191,11 @@ fn run_query(folder: Path, name: Name, options: Query) -> u8 {
     summary = check.print_violations(capture, index, query)
 
     // This shares the violations' buffer, so it fails and prints nothing if any of them was lost.
-    io.with_stdout(print => print(report.summary(summary)))
-    if summary.has_violations() { exit_code = 1 }
+    output.print_long(print => print(report.summary(summary)))
+    if summary.has_violations() { exit_code = exit_violation }
     if summary.clock_edges == 0 {
-      exit_code = io.report(3, "tracestore: no clock edge was judged")
+      output.complain("no clock edge was judged")
+      exit_code = exit_nothing_judged
     }
   })
 
@@ -227,19 +234,20 @@ fn run_compact(folder: Path, name: Name, options: Compact) {
     compacting.compact(capture, capture.index(), options.chunk_samples)
   })
 
-  io.write_stdout(report.capture(name, index))
+  output.print_short(report.capture(name, index))
 }
 
 // Goes on past a capture that can't be read, and returns the exit code.
 fn run_list(folder: Path) -> u8 {
-  var exit_code: u8 = 0
+  var exit_code = exit_success
   for name in store.possible_names(folder) {
     listing = listing_of(folder, name) catch e {
-      exit_code = io.report(2, "tracestore: {e}")
+      output.complain("{e}")
+      exit_code = exit_failure
       continue
     }
 
-    io.write_stdout(listing)
+    output.print_short(listing)
   }
 
   exit_code
@@ -260,9 +268,9 @@ fn run_chunks(folder: Path, name: Name, options: Chunks) {
     if options.at is some(at) {
       found = index.locate(at.time)
         else fail error.other("no chunk contains {at}, which is outside the capture")
-      io.write_stdout(report.chunk(index.chunks[found]))
+      output.print_short(report.chunk(index.chunks[found]))
     } else {
-      io.with_stdout(print => {
+      output.print_long(print => {
         for entry in index.chunks { print(report.chunk(entry)) }
       })
     }
@@ -272,7 +280,7 @@ fn run_chunks(folder: Path, name: Name, options: Chunks) {
 fn run_export(folder: Path, name: Name, options: Export) {
   span = arguments.span(options.from, options.to)
   store.read(folder, name, (capture, index) => {
-    io.with_stdout(print => export.write_csv(capture, index, span, print))
+    output.print_long(print => export.write_csv(capture, index, span, print))
   })
 }
 
@@ -307,7 +315,7 @@ fn run(options: Options) -> u8 {
     :export(name, export_options) => run_export(folder, name, export_options)
   }
 
-  0
+  exit_success
 }
 
 fn main() -> u8 {
@@ -316,5 +324,8 @@ fn main() -> u8 {
   claim every run(_) failed _ { result == 2 }
 
   options = cli.read<Options>("tracestore") catch e { return cli.report(e) }
-  run(options) catch e { io.report(2, "tracestore: {e}") }
+  run(options) catch e {
+    output.complain("{e}")
+    exit_failure
+  }
 }
