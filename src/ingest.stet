@@ -3,12 +3,13 @@ import io
 import xxh
 import chunks/cutting { Chunk, Cutter, Sample, SampleCount }
 import chunks/encoding
-import chunks/store { Capture }
+import chunks/store { Capture, Name }
 import index/tiling { Entry, Index, Signal }
 import waveform/settling { Band }
 import waveform/times { Time, Unit }
 import waveform/volts { Magnitude, Voltage }
 import ./capture_csv { RowReader }
+import ./overwriting
 
 // A value for one signal, or with no name, for those that have none of their own.
 pub data Choice<T> { signal: Text?, value: T }
@@ -19,6 +20,7 @@ pub data Settings {
   time_unit: Unit,
   chunk_samples: SampleCount,
   expected_samples: SampleCount?,
+  may_replace: Bool,
 }
 
 pub type Problem =
@@ -38,6 +40,17 @@ Problem is Shown {
       :unknown_signal(option, signal) => "{option} names {signal}, which isn't in the header"
     }
   }
+}
+
+// Stores a capture from this file, or from standard input, and returns its index.
+pub fn run(folder: Path, name: Name, file: Path?, settings: Settings) -> Index {
+  store.change(folder, name, :new_samples, capture => {
+    // This comes first, so that a damaged index is reported before the CSV is read.
+    protected = overwriting.protected_index(capture, settings.may_replace)
+    built = save_chunks(capture, io.reader_or_stdin(file), settings)
+    overwriting.check(name, protected, built)
+    built
+  })
 }
 
 fn signals_for(names: [Text], settings: Settings) -> List<Signal> {
@@ -99,7 +112,7 @@ fn claim_stored(index: Index, chunks: ProofOnly<List<Chunk>>, samples: ProofOnly
 }
 
 // Saves each chunk as it fills, so that only one is in memory, and returns their index.
-pub fn save_chunks(capture: Capture, take input: io.Reader, settings: Settings) -> Index {
+fn save_chunks(capture: Capture, take input: io.Reader, settings: Settings) -> Index {
   claim if succeeds { claim_stored(index: result) called }
   claim before claim_stored(_, _, samples) {
     if settings.expected_samples is some(count) { samples.size == count }

@@ -110,31 +110,11 @@ fn run_ingest(folder: Path, name: Name, file: Path?, options: Ingest) {
     time_unit: options.time_unit,
     chunk_samples: options.chunk_samples,
     expected_samples: options.samples,
+    may_replace: options.replace,
   }
 
-  index = store.change(folder, name, :new_samples, capture => {
-    protected = if options.replace { none } else { stored_index(capture) }
-    built = ingest.save_chunks(capture, io.reader_or_stdin(file), settings)
-    if protected is some(stored) { check_same_capture(name, stored, built) }
-    built
-  })
-
+  index = ingest.run(folder, name, file, settings)
   output.print_short(report.capture(name, index))
-}
-
-fn stored_index(capture: Capture) -> Index? {
-  capture.index() catch store.Problem.no_capture(_) { none }
-}
-
-// The thresholds, the hysteresis and the cuts between chunks may differ.
-fn check_same_capture(name: Name, stored: Index, built: Index) {
-  if built.samples_hash != stored.samples_hash {
-    fail error.other("the capture {name} has other samples. To overwrite it, add --replace")
-  }
-
-  if built.signal_names() != stored.signal_names() {
-    fail error.other("the capture {name} has other signal names. To overwrite it, add --replace")
-  }
 }
 
 // Returns the exit code.
