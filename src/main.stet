@@ -155,7 +155,6 @@ fn run_query(folder: Path, name: Name, options: Query) -> u8 {
   limits = arguments.limits(options.setup, options.hold)
   if options.clock == options.data { fail error.other("--clock and --data name the same signal") }
 
-  var exit_code = exit_success
   store.read(folder, name, (capture, index) => {
     clock = signal_named(index, options.clock)
     data = signal_named(index, options.data)
@@ -172,14 +171,13 @@ fn run_query(folder: Path, name: Name, options: Query) -> u8 {
 
     // This shares the violations' buffer, so it fails and prints nothing if any of them was lost.
     output.print_long(print => print(report.summary(summary)))
-    if summary.has_violations() { exit_code = exit_violation }
     if summary.clock_edges == 0 {
       output.complain("no clock edge was judged")
-      exit_code = exit_nothing_judged
+      return exit_nothing_judged
     }
-  })
 
-  exit_code
+    if summary.has_violations() { exit_violation } else { exit_success }
+  })
 }
 
 spec fn is_asked(query: sweep.Query, options: Query, index: Index) -> Bool {
@@ -235,12 +233,11 @@ fn run_list(folder: Path) -> u8 {
 
 // It's empty if this name isn't a capture's.
 fn listing_of(folder: Path, name: Name) -> Text {
-  var listing = ""
   store.read(folder, name, (_, index) => {
-    listing = report.capture(name, index)
-  }) catch store.Problem.no_capture(_) {}
-
-  listing
+    report.capture(name, index)
+  }) catch store.Problem.no_capture(_) {
+    ""
+  }
 }
 
 fn run_chunks(folder: Path, name: Name, options: Chunks) {

@@ -15,9 +15,8 @@ fn compacted(chunks: [Chunk]) -> Chunk {
     compact(capture, capture.index(), 100)
   })
 
-  var merged = List<Chunk>()
-  store.read("traces", "bus", (capture, index) => {
-    merged = index.chunks.map(entry => capture.read_chunk(entry))
+  merged = store.read("traces", "bus", (capture, index) => {
+    index.chunks.map(entry => capture.read_chunk(entry))
   })
 
   expect merged.size == 1

@@ -60,8 +60,9 @@ pub fn check_exists(store: Path, name: Name) {
   }
 }
 
-// Lends out a capture and its index. No chunk that the index lists is removed meanwhile.
-pub fn read<E>(store: Path, name: Name, use: fn(Capture, Index) fails E) {
+// Lends a capture and its index to `use`, and returns its result. No chunk that the index lists is
+// removed meanwhile.
+pub fn read<T: Owned, E>(store: Path, name: Name, use: fn(Capture, Index) -> T fails E) -> T {
   check_exists(store, name)
   capture = Capture.of(name, io.Folder.open_to_read("{store}/{name}"))
   _reading = capture.chunks.lock(shared: true)
