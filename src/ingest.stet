@@ -44,7 +44,7 @@ Problem is Shown {
 
 // Stores a capture from this file, or from standard input, and returns its index.
 pub fn run(folder: Path, name: Name, file: Path?, settings: Settings) -> Index {
-  store.change(folder, name, :new_samples, capture => {
+  store.write(folder, name, capture => {
     // This comes first, so that a damaged index is reported before the CSV is read.
     protected = overwriting.protected_index(capture, settings.may_replace)
     built = save_chunks(capture, io.reader_or_stdin(file), settings)

@@ -196,9 +196,11 @@ fn signal_named(index: Index, name: Str) -> Size {
 }
 
 fn run_compact(folder: Path, name: Name, options: Compact) {
+  // Only one index is read. It's the one whose chunks were found, and the one that's compacted.
+  claim store.read_index.calls.size <= 1
   claim before store.save_index(_, index) {
     any compacting.compact(_, stored, _) returned compacted {
-      compacted == index and Capture.index returned stored
+      compacted == index and store.found_chunks_of(stored)
     }
   }
 
@@ -207,9 +209,8 @@ fn run_compact(folder: Path, name: Name, options: Compact) {
   claim before io.Folder.save(_, _, _) { store.found_listed_chunks() }
   claim before io.Folder.remove(_, _) { store.found_listed_chunks() }
 
-  store.check_exists(folder, name)
-  index = store.change(folder, name, :stored_chunks, capture => {
-    compacting.compact(capture, capture.index(), options.chunk_samples)
+  index = store.rewrite(folder, name, (capture, stored) => {
+    compacting.compact(capture, stored, options.chunk_samples)
   })
 
   output.print_short(report.capture(name, index))

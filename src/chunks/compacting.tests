@@ -7,13 +7,11 @@ with Fs, Disk, FileInfo, FileControl = FakeDisk.new()
 // Saves these chunks as a capture, and then returns the one chunk that compacting makes of them.
 fn compacted(chunks: [Chunk]) -> Chunk {
   signals = [Signal { name: "a", threshold: 0 }, Signal { name: "b", threshold: 0 }]
-  _ = store.change("traces", "bus", :new_samples, capture => {
+  _ = store.write("traces", "bus", capture => {
     Index(signals, chunks.map(chunk => capture.save_chunk(chunk)), 0)
   })
 
-  _ = store.change("traces", "bus", :stored_chunks, capture => {
-    compact(capture, capture.index(), 100)
-  })
+  _ = store.rewrite("traces", "bus", (capture, index) => compact(capture, index, 100))
 
   merged = store.read("traces", "bus", (capture, index) => {
     index.chunks.map(entry => capture.read_chunk(entry))

@@ -54,7 +54,7 @@ pub fn possible_names(store: Path) -> List<Name> {
 }
 
 // A folder has no index until its first ingest has finished.
-pub fn check_exists(store: Path, name: Name) {
+fn check_exists(store: Path, name: Name) {
   if io.stat("{store}/{name}")?.kind != :folder or not io.exists("{store}/{name}/{index_name}") {
     fail Problem.no_capture(name)
   }
@@ -69,16 +69,28 @@ pub fn read<T: Owned, E>(store: Path, name: Name, use: fn(Capture, Index) -> T f
   use(capture, capture.index())
 }
 
-// What a change makes its chunks from.
-pub type Source = new_samples | stored_chunks
+// Makes or replaces a capture, all or nothing. `build` saves the chunks, and returns their index.
+pub fn write<E>(store: Path, name: Name, build: fn(Capture) -> Index fails E) -> Index {
+  change(store, name, _ => (), (capture, _) => build(capture))
+}
 
-// Makes or changes a capture, all or nothing. `build` saves any new chunks, and returns the index
-// that is to replace the old one.
-pub fn change<E>(
+// The same, for a change that's made from the stored chunks. `build` is also given their index.
+//
+// The capture has to exist, and so does every chunk that its index lists. If one is missing, the
+// index may be an old one, and the files that it doesn't list may be the only copy of the samples.
+pub fn rewrite<E>(store: Path, name: Name, build: fn(Capture, Index) -> Index fails E) -> Index {
+  check_exists(store, name)
+  change(store, name, folder => read_index_and_find_chunks(name, folder), build)
+}
+
+// Every change goes through here. Once it has its turn, `inspect` sees the capture's folder before
+// anything is made in it, and may refuse. `build` is given what it found, saves any new chunks, and
+// returns the index that is to replace the old one.
+fn change<T: Owned, E>(
   store: Path,
   name: Name,
-  source: Source,
-  build: fn(Capture) -> Index fails E,
+  inspect: fn(io.Folder) -> T fails E,
+  build: fn(Capture, T) -> Index fails E,
 ) -> Index {
   // The index is saved once, and it's the one that's returned.
   claim if succeeds { save_index(index: result) returned _ }
@@ -111,12 +123,12 @@ pub fn change<E>(
   io.make_folders(store)
   folder = io.Folder.open_or_create("{store}/{name}")
   _changing = folder.lock()
-  if source == :stored_chunks { check_chunks(name, folder) }
+  found = inspect(folder)
   folder.make_folders(chunks_name)
   capture = Capture.of(name, folder)
 
   files_before = files_so_far(capture)
-  index = build(capture) catch e {
+  index = build(capture, found) catch e {
     // No index has listed the new files, so no reader has to be waited for. If they can't be
     // removed now, the next change does it, and the first failure is the one to report.
     capture.remove_files(capture.files_other_than(files_before)) catch _ {}
@@ -130,10 +142,8 @@ pub fn change<E>(
   index
 }
 
-// If a listed chunk is missing, the index may be an old one, and the files that it doesn't list may
-// be the only copy of the samples.
-fn check_chunks(name: Str, folder: io.Folder) {
-  claim if succeeds { found_listed_chunks() }
+fn read_index_and_find_chunks(name: Str, folder: io.Folder) -> Index {
+  claim if succeeds { found_chunks_of(result) }
 
   index = read_index(name, folder)
   for at, entry in index.chunks {
@@ -142,15 +152,21 @@ fn check_chunks(name: Str, folder: io.Folder) {
     path = path_of(entry)
     if folder.stat(path)?.kind != :file { fail Problem.missing(folder.name_of(path)) }
   }
+
+  index
 }
 
 fn path_of(entry: Entry) -> Text { "{chunks_name}/{encoding.file_name(entry)}" }
 
-// An index has been read, and each chunk that it lists was then a file in that capture's folder.
-pub spec fn found_listed_chunks() -> Bool {
-  any read_index(_, folder) returned index {
-    every entry in index.chunks { found_chunk(folder.name, entry) }
+// This index has been read, and each chunk that it lists was then a file in that capture's folder.
+pub spec fn found_chunks_of(index: Index) -> Bool {
+  any read_index(_, folder) returned stored {
+    stored == index and every entry in index.chunks { found_chunk(folder.name, entry) }
   }
+}
+
+pub spec fn found_listed_chunks() -> Bool {
+  any read_index(_, _) returned index { found_chunks_of(index) }
 }
 
 spec fn found_chunk(folder_name: Str, entry: Entry) -> Bool {
