@@ -22,7 +22,7 @@ EdgeFiles is StoredEdges {
     // If the files hold the chunks that were saved, those chunks' edges are what's read.
     claim every chunks: List<Chunk> {
       if succeeds and @capture.holds_all(@index.chunks, chunks) {
-        sweep.describes(@index, signal, by_chunk(chunks, signal))
+        sweep.fits_index(@index, signal, by_chunk(chunks, signal))
           and result == by_chunk(chunks, signal)[chunk]
       }
     }

@@ -88,7 +88,7 @@ fn band_of(signal: Signal) -> Band {
   Band { threshold: volts.level(signal.threshold), hysteresis: volts.level(signal.hysteresis) }
 }
 
-spec fn bands_of(signals: [Signal]) -> [Band] {
+spec fn recorded_bands(signals: [Signal]) -> [Band] {
   signals.map(signal => Band {
     threshold: volts.level(signal.threshold),
     hysteresis: volts.level(signal.hysteresis),
@@ -101,8 +101,8 @@ fn claim_stored(index: Index, chunks: ProofOnly<List<Chunk>>, samples: ProofOnly
   proved require samples.size > 0
   proved require index.span().start == samples[0].time
   proved require index.span().end == samples[samples.size - 1].time + 1
-  proved require encoding.describe(index.chunks, chunks)
-  proved require cutting.hold_just(chunks, samples, bands_of(index.signals))
+  proved require encoding.are_entries_of(index.chunks, chunks)
+  proved require cutting.hold_just(chunks, samples, recorded_bands(index.signals))
 
   // Each crossing is either stored as an edge, or counted as ignored.
   proved require every at, signal in index.signals {
@@ -138,8 +138,8 @@ fn save_chunks(capture: Capture, take input: io.Reader, settings: Settings) -> I
     invariant rows.voltages.size == signals.size
     invariant if cutter is some(started) {
       started.given == rows.samples
-        and cutting.bands_of(started.followers) == bands_of(signals)
-        and encoding.describe(entries, started.closed)
+        and cutting.followed_bands(started.followers) == recorded_bands(signals)
+        and encoding.are_entries_of(entries, started.closed)
         and tiling.tiles(entries, started.given[0].time, started.open.span.start, signals.size)
     } else {
       entries.size == 0 and rows.samples.size == 0
@@ -154,7 +154,7 @@ fn save_chunks(capture: Capture, take input: io.Reader, settings: Settings) -> I
       encoding.withdraw_edges(edit entries, progress.withdrawn)
       if progress.full is some(full) { entries.push(capture.save_chunk(full)) }
     } else {
-      prove signals.map(band_of) == bands_of(signals)
+      prove signals.map(band_of) == recorded_bands(signals)
       cutter = Cutter(signals.map(band_of), settings.chunk_samples, time, rows.voltages)
     }
   })
@@ -166,7 +166,7 @@ fn save_chunks(capture: Capture, take input: io.Reader, settings: Settings) -> I
     Signal { ..signals[at], ignored_crossings: finished.followers[at].ignored }
   })
 
-  prove bands_of(counted) == bands_of(signals)
+  prove recorded_bands(counted) == recorded_bands(signals)
   entries.push(capture.save_chunk(finished.finish()))
   index = Index(counted, entries, hasher.digest())
   claim_stored(index, proof_only(chunks), rows.samples)

@@ -3,6 +3,7 @@ pub module
 
 part cutting_lemmas
 
+import index/ordering { is_ascending }
 import waveform/edges { Edge, Point }
 import waveform/settling { Band, Follower }
 import waveform/times { Span, Time }
@@ -94,7 +95,7 @@ pub type Cutter {
   // Every chunk that `add` has returned, without the edges that it has withdrawn since.
   pub readonly closed: ProofOnly<List<Chunk>>,
 }
-  claim hold_just(@closed + [@open], @given, bands_of(@followers))
+  claim hold_just(@closed + [@open], @given, followed_bands(@followers))
   claim @given.last()?.time == @open.span.end - 1
   claim is_sound(@open) and @open.samples.times.last() == @open.span.end - 1
   claim @followers.size == @open.edges.size
@@ -107,7 +108,9 @@ spec fn leads_to_side(found: [Edge], follower: Follower) -> Bool {
   edge.is_rising == (follower.latest.level >= follower.band.threshold)
 }
 
-pub spec fn bands_of(followers: [Follower]) -> [Band] { followers.map(follower => follower.band) }
+pub spec fn followed_bands(followers: [Follower]) -> [Band] {
+  followers.map(follower => follower.band)
+}
 
 // Starts at a capture's first sample.
 pub fn Cutter.new(
@@ -118,7 +121,7 @@ pub fn Cutter.new(
 ) -> Cutter {
   require voltages.size == bands.size, bands.size > 0
   claim result.open.span.start == time and result.open.span.end == time + 1
-  claim result.open.edges.size == bands.size and bands_of(result.followers) == bands
+  claim result.open.edges.size == bands.size and followed_bands(result.followers) == bands
   claim result.given == [Sample { time, voltages }] and result.closed.size == 0
 
   Cutter {
@@ -152,7 +155,7 @@ pub fn Cutter.add(edit self, time: SampleTime, voltages: [Voltage]) -> Progress 
   proved require time >= @open.span.end, voltages.size == @followers.size
   claim @open.span.end == time + 1 and @open.edges.size == old @open.edges.size
   claim @given == old @given + [Sample { time, voltages }]
-  claim bands_of(@followers) == bands_of(old @followers)
+  claim followed_bands(@followers) == followed_bands(old @followers)
   claim if result.full is none {
     @open.span.start == old @open.span.start
       and @closed == without_edges(old @closed, result.withdrawn)
@@ -176,7 +179,7 @@ pub fn Cutter.add(edit self, time: SampleTime, voltages: [Voltage]) -> Progress 
   withdrawn =
     update_edges(edit @open.edges, edit @followers, proof_only(@open.span), time, voltages)
   @open.span.end = time + 1
-  prove bands_of(@followers) == bands_of(followers_were)
+  prove followed_bands(@followers) == followed_bands(followers_were)
   prove every signal, follower in @followers {
     follower.points == points_of(@given + [sample], signal)
   }
@@ -190,7 +193,7 @@ pub fn Cutter.add(edit self, time: SampleTime, voltages: [Voltage]) -> Progress 
       withdrawn,
       @given,
       sample,
-      bands_of(@followers),
+      followed_bands(@followers),
     )
     @given = proof_only(@given + [sample])
     @closed = proof_only(without_edges(@closed, withdrawn) + [full])
@@ -199,7 +202,15 @@ pub fn Cutter.add(edit self, time: SampleTime, voltages: [Voltage]) -> Progress 
 
   @open.samples.times.push(time)
   @open.samples.voltages.extend(voltages)
-  proof one_more_sample(@closed, was, [@open], withdrawn, @given, sample, bands_of(@followers))
+  proof one_more_sample(
+    @closed,
+    was,
+    [@open],
+    withdrawn,
+    @given,
+    sample,
+    followed_bands(@followers),
+  )
   @given = proof_only(@given + [sample])
   @closed = proof_only(without_edges(@closed, withdrawn))
   Progress { withdrawn, full: none }
@@ -222,14 +233,14 @@ fn update_edges(
       and leads_to_side(found[signal], follower)
   }
 
-  claim found.size == voltages.size and followers.size == voltages.size and go_up(result)
+  claim found.size == voltages.size and followers.size == voltages.size and is_ascending(result)
   claim every signal in 0..voltages.size {
     is_updated(signal, old found, found, old followers, followers, result, span, time, voltages)
   }
 
   var withdrawn = List<Size>()
   for signal, voltage in voltages {
-    invariant go_up(withdrawn) and every done in withdrawn { done < signal }
+    invariant is_ascending(withdrawn) and every done in withdrawn { done < signal }
     invariant every at in signal..voltages.size {
       found[at] == (old found)[at] and identical(followers[at], (old followers)[at])
     }
@@ -265,7 +276,7 @@ fn cut(edit open: Chunk, time: SampleTime, voltages: [Voltage]) -> Chunk {
   }
 
   prove every found in open.edges { splits_at(found, open.span, time) } by {
-    split_in_order(found, open.span, time)
+    sound_edges_split(found, open.span, time)
   }
 
   carried = open.edges.map(found => found.filter(edge => edge.time >= time))

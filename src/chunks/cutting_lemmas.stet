@@ -1,12 +1,6 @@
 // The lemmas behind the cutter's claims.
 part of cutting
 
-spec fn go_up(signals: [Size]) -> Bool {
-  every later in 0..signals.size {
-    every earlier in 0..later { signals[earlier] < signals[later] }
-  }
-}
-
 // What `update_edges` does for one signal.
 spec fn is_updated(
   signal: Size,
@@ -58,7 +52,9 @@ proof fn one_more_sample(
   sample: Sample,
   bands: [Band],
 ) {
-  require hold_just(closed + [open], given, bands), open.edges.size == bands.size, go_up(withdrawn)
+  require hold_just(closed + [open], given, bands),
+    open.edges.size == bands.size,
+    is_ascending(withdrawn)
   require times_in(grown) == open.samples.times + [sample.time]
   require voltages_in(grown) == open.samples.voltages + sample.voltages
   require every signal, band in bands {
@@ -84,7 +80,7 @@ proof fn one_more_sample(
 }
 
 proof fn withdraws_each(chunks: [Chunk], signals: [Size], signal: Size) {
-  require go_up(signals)
+  require is_ascending(signals)
   claim times_in(without_edges(chunks, signals)) == times_in(chunks)
   claim voltages_in(without_edges(chunks, signals)) == voltages_in(chunks)
   claim edges_in(without_edges(chunks, signals), signal)
@@ -122,7 +118,7 @@ spec fn splits_at(found: [Edge], span: Span, time: Time) -> Bool {
     and edges.are_sound(later, Span { ..span, start: time })
 }
 
-proof fn split_in_order(found: [Edge], span: Span, time: Time) {
+proof fn sound_edges_split(found: [Edge], span: Span, time: Time) {
   require edges.are_sound(found, span)
   claim splits_at(found, span, time)
 

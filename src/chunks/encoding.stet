@@ -37,7 +37,7 @@ pub spec fn is_entry_of(entry: Entry, chunk: Chunk) -> Bool {
 }
 
 // Each entry describes its chunk's file. Such an entry has to come from saving a chunk.
-pub spec fn describe(entries: [Entry], chunks: [Chunk]) -> Bool {
+pub spec fn are_entries_of(entries: [Entry], chunks: [Chunk]) -> Bool {
   entries.size == chunks.size and every at, entry in entries { is_entry_of(entry, chunks[at]) }
 }
 
@@ -64,7 +64,7 @@ pub spec fn start_of(sections: [Section], signal: Int) -> Int {
 
 // Whether these bytes, which the index describes by `section`, stand for these edges.
 pub spec fn spells_edges(contents: [u8], span: Span, section: Section, found: [Edge]) -> Bool {
-  describes(section, contents, found.size)
+  is_section_of(section, contents, found.size)
     and edges.are_sound(found, span)
     and any saved: SavedEdges {
       bytes.spells(contents, saved) and stands_for_edges(saved, span, found)
@@ -73,7 +73,7 @@ pub spec fn spells_edges(contents: [u8], span: Span, section: Section, found: [E
 
 // The same, for a chunk's samples.
 pub spec fn spells_samples(contents: [u8], entry: Entry, samples: Samples) -> Bool {
-  describes(entry.samples, contents, samples.times.size)
+  is_section_of(entry.samples, contents, samples.times.size)
     and entry.edges.size > 0
     and cutting.are_sound(samples, entry.span, entry.edges.size)
     and any saved: SavedSamples {
@@ -83,7 +83,7 @@ pub spec fn spells_samples(contents: [u8], entry: Entry, samples: Samples) -> Bo
     }
 }
 
-spec fn describes(section: Section, contents: [u8], count: Int) -> Bool {
+spec fn is_section_of(section: Section, contents: [u8], count: Int) -> Bool {
   section.count == count
     and section.size == contents.size
     and section.checksum == xxh.xxh64_spec(contents, 0)
@@ -146,7 +146,7 @@ pub fn encode(chunk: Chunk) -> Encoded {
 }
 
 fn add_section(edit contents: List<u8>, section: [u8], count: Size) -> Section {
-  claim contents == old contents + section and describes(result, section, count)
+  claim contents == old contents + section and is_section_of(result, section, count)
 
   contents.extend(section)
   Section { count, size: section.size, checksum: xxh.xxh64(section) }
@@ -202,13 +202,15 @@ fn encode_samples(span: Span, samples: Samples) -> List<u8> {
 pub fn withdraw_edges(edit entries: List<Entry>, signals: [Size]) {
   claim have_same_shape(entries, old entries)
   claim every chunks: List<Chunk> {
-    if describe(old entries, chunks) { describe(entries, cutting.without_edges(chunks, signals)) }
+    if are_entries_of(old entries, chunks) {
+      are_entries_of(entries, cutting.without_edges(chunks, signals))
+    }
   }
 
   for done, signal in signals {
     invariant every chunks: List<Chunk> {
-      if describe(old entries, chunks) {
-        describe(entries, cutting.without_edges(chunks, signals[..done]))
+      if are_entries_of(old entries, chunks) {
+        are_entries_of(entries, cutting.without_edges(chunks, signals[..done]))
       }
     }
 
@@ -217,8 +219,8 @@ pub fn withdraw_edges(edit entries: List<Entry>, signals: [Size]) {
     spec were = entries
     entries[at].edges[signal].count -= 1
     prove every chunks: List<Chunk> {
-      if describe(old entries, chunks) {
-        describe(entries, cutting.without_edges(chunks, signals[..done + 1]))
+      if are_entries_of(old entries, chunks) {
+        are_entries_of(entries, cutting.without_edges(chunks, signals[..done + 1]))
       }
     } by {
       withdraws_from_last(were, entries, cutting.without_edges(chunks, signals[..done]), at, signal)

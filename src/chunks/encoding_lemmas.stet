@@ -31,14 +31,14 @@ proof fn withdraws_from_last(
   at: Size,
   signal: Size,
 ) {
-  require describe(were, chunks), entries.size == were.size, at < were.size
+  require are_entries_of(were, chunks), entries.size == were.size, at < were.size
   require signal < were[at].edges.size, counts_one_fewer(were[at], entries[at], signal)
   require every other in 0..were.size { other == at or entries[other] == were[other] }
   require every later in at + 1..were.size {
     signal < were[later].edges.size and were[later].edges[signal].count == 0
   }
 
-  claim describe(entries, cutting.without_edge(chunks, signal))
+  claim are_entries_of(entries, cutting.without_edge(chunks, signal))
 
   last = were.size - 1
   if at < last {

@@ -4,6 +4,7 @@ pub module
 
 part sweep_lemmas
 
+import index/ordering { is_ascending }
 import index/tiling { Entry, Index }
 import waveform/edges { Edge }
 import waveform/times { Span, Time }
@@ -39,9 +40,9 @@ pub port Findings {
 }
 
 // The claims below are about a signal whose edges in each chunk are `by_chunk`. They suppose that
-// every read gave those edges, and that the index describes them.
+// every read gave those edges, and that they fit what the index says of them.
 pub spec fn is_stored(index: Index, signal: Size, by_chunk: [List<Edge>]) -> Bool {
-  reads_gave(signal, by_chunk) and describes(index, signal, by_chunk)
+  reads_gave(signal, by_chunk) and fits_index(index, signal, by_chunk)
 }
 
 pub spec fn reads_gave(signal: Size, by_chunk: [List<Edge>]) -> Bool {
@@ -50,7 +51,7 @@ pub spec fn reads_gave(signal: Size, by_chunk: [List<Edge>]) -> Bool {
   }
 }
 
-pub spec fn describes(index: Index, signal: Size, by_chunk: [List<Edge>]) -> Bool {
+pub spec fn fits_index(index: Index, signal: Size, by_chunk: [List<Edge>]) -> Bool {
   signal < index.signals.size
     and by_chunk.size == index.chunks.size
     and every chunk, found in by_chunk { fits(found, index.chunks[chunk], signal) }
@@ -230,20 +231,18 @@ pub fn run(index: Index, query: Query) -> Summary fails Unreadable uses Findings
 
 // Splitting a span in two splits its clock edges, with none lost or repeated.
 pub proof fn a_split_asks_the_same(index: Index, query: Query, clock: [List<Edge>], middle: Time) {
-  require describes(index, query.clock, clock), query.span.start <= middle <= query.span.end
+  require fits_index(index, query.clock, clock), query.span.start <= middle <= query.span.end
   claim asked_times(query, joined(clock))
     == asked_times(Query { ..query, span: Span { ..query.span, end: middle } }, joined(clock))
       + asked_times(Query { ..query, span: Span { ..query.span, start: middle } }, joined(clock))
 
   joined_is_in_order(index, query.clock, clock, clock.size)
-  split_in_order(query, joined(clock), middle)
+  asked_times_split(query, joined(clock), middle)
 }
 
 spec fn lists_busy_chunks(index: Index, signal: Size, busy: [Size]) -> Bool {
   signal < index.signals.size
-    and (every later in 0..busy.size {
-      every earlier in 0..later { busy[earlier] < busy[later] }
-    })
+    and is_ascending(busy)
     and (every chunk in busy {
       chunk < index.chunks.size and index.chunks[chunk].edges[signal].count > 0
     })
@@ -339,12 +338,6 @@ fn neighborhood(busy: [Size], chunk: Size) -> [Size] {
   earlier_count = busy.partition_point(each => each < chunk)
   first_later = busy.partition_point(each => each <= chunk)
   busy[max(earlier_count - 1, 0)..min(first_later + 1, busy.size)]
-}
-
-spec fn is_ascending(chunks: [Size]) -> Bool {
-  every later in 0..chunks.size {
-    every earlier in 0..later { chunks[earlier] < chunks[later] }
-  }
 }
 
 // A busy chunk is only left out if one that's kept lies between it and `chunk`.

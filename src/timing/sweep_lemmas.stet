@@ -9,7 +9,7 @@ proof fn one_more_chunk(query: Query, clock: [List<Edge>], chunk: Int) {
 }
 
 proof fn none_asked_in(index: Index, query: Query, clock: [List<Edge>], start: Int, end: Int) {
-  require describes(index, query.clock, clock), 0 <= start <= end <= clock.size
+  require fits_index(index, query.clock, clock), 0 <= start <= end <= clock.size
   require every chunk in start..end {
     max(query.span.start, index.chunks[chunk].span.start)
       >= min(query.span.end, index.chunks[chunk].span.end)
@@ -33,7 +33,7 @@ proof fn none_asked_before(index: Index, query: Query, positions: tiling.Positio
   }
 
   claim every clock: List<List<Edge>> {
-    if describes(index, query.clock, clock) {
+    if fits_index(index, query.clock, clock) {
       asked_times(query, joined(clock[..positions.start])).size == 0
         and asked_times(query, joined(clock[..positions.end])) == asked_times(query, joined(clock))
     }
@@ -44,7 +44,7 @@ proof fn none_asked_before(index: Index, query: Query, positions: tiling.Positio
 }
 
 proof fn joined_is_in_order(index: Index, signal: Size, by_chunk: [List<Edge>], count: Int) {
-  require describes(index, signal, by_chunk), 0 <= count <= by_chunk.size
+  require fits_index(index, signal, by_chunk), 0 <= count <= by_chunk.size
   claim edges.is_in_order(joined(by_chunk[..count]))
   claim every edge in joined(by_chunk[..count]) {
     count > 0 and edge.time < index.chunks[count - 1].span.end
@@ -58,7 +58,7 @@ proof fn joined_is_in_order(index: Index, signal: Size, by_chunk: [List<Edge>], 
   }
 }
 
-proof fn split_in_order(query: Query, clock: [Edge], middle: Time) {
+proof fn asked_times_split(query: Query, clock: [Edge], middle: Time) {
   require edges.is_in_order(clock), query.span.start <= middle <= query.span.end
   claim asked_times(query, clock)
     == asked_times(Query { ..query, span: Span { ..query.span, end: middle } }, clock)
@@ -66,7 +66,7 @@ proof fn split_in_order(query: Query, clock: [Edge], middle: Time) {
 
   if clock.last() is some(last) {
     earlier = clock[..clock.size - 1]
-    split_in_order(query, earlier, middle)
+    asked_times_split(query, earlier, middle)
     prove clock == earlier + [last]
     if last.time < middle {
       prove asked_times(Query { ..query, span: Span { ..query.span, start: middle } }, earlier).size
@@ -101,7 +101,7 @@ spec fn asked_in(query: Query, clock: [List<Edge>], start: Int, end: Int) -> [In
 }
 
 proof fn later_chunks(index: Index, query: Query, clock: [List<Edge>], chunk: Int, end: Int) {
-  require describes(index, query.clock, clock), 0 <= chunk < end <= clock.size
+  require fits_index(index, query.clock, clock), 0 <= chunk < end <= clock.size
   claim asked_times(query, joined(clock[..end]))
     == asked_times(query, joined(clock[..chunk + 1])) + asked_in(query, clock, chunk + 1, end)
   claim every time in asked_in(query, clock, chunk + 1, end) {
@@ -158,7 +158,7 @@ proof fn a_stop_loses_nothing(
   count: Int,
   continue_from: Time?,
 ) {
-  require describes(index, query.clock, clock), 0 <= chunk < end <= clock.size
+  require fits_index(index, query.clock, clock), 0 <= chunk < end <= clock.size
   require asked_times(query, joined(clock[..end])) == asked_times(query, joined(clock))
   require times == asked_times(query, clock[chunk]), 0 < count <= times.size
   require count == times.size or times[count] != times[count - 1]
@@ -216,7 +216,7 @@ proof fn joined_members(by_chunk: [List<Edge>]) {
 }
 
 proof fn gathered_is_in_order(index: Index, signal: Size, chunks: [Size], by_chunk: [List<Edge>]) {
-  require describes(index, signal, by_chunk), is_ascending(chunks)
+  require fits_index(index, signal, by_chunk), is_ascending(chunks)
   require every chunk in chunks { chunk < by_chunk.size }
   claim edges.is_in_order(gathered(chunks, by_chunk))
 
@@ -240,7 +240,7 @@ proof fn neighbors_are_enough(
   data: [List<Edge>],
   verdicts: [Verdict],
 ) {
-  require describes(index, query.data, data), lists_busy_chunks(index, query.data, busy)
+  require fits_index(index, query.data, data), lists_busy_chunks(index, query.data, busy)
   require chunk < index.chunks.size, is_neighborhood(near, busy, chunk)
   claim edges.is_in_order(gathered(near, data))
   claim every verdict in verdicts {
@@ -277,7 +277,7 @@ proof fn chunk_is_covered(
   data: [List<Edge>],
   other: Int,
 ) {
-  require describes(index, signal, data), lists_busy_chunks(index, signal, busy)
+  require fits_index(index, signal, data), lists_busy_chunks(index, signal, busy)
   require chunk < index.chunks.size, is_neighborhood(near, busy, chunk), 0 <= other < data.size
   claim every edge in data[other] {
     is_covered(edge, gathered(near, data), index.chunks[chunk].span)
