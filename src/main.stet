@@ -147,7 +147,7 @@ fn run_query(folder: Path, name: Name, options: Query) -> u8 {
         and check.printed() == check.lines_for(summary.verdicts)
         and Stdout.write.calls.size == 1
         and (any Stdout.write(text) returned _ { text == report.summary(summary).bytes })
-        and result == if summary.verdicts.size == 0 { 3 } else { Int(summary.has_violations()) }
+        and result == if summary.verdicts.size == 0 { 3 } else { Int(summary.violations() > 0) }
     }
   }
 
@@ -176,7 +176,7 @@ fn run_query(folder: Path, name: Name, options: Query) -> u8 {
       return exit_nothing_judged
     }
 
-    if summary.has_violations() { exit_violation } else { exit_success }
+    if summary.violations() > 0 { exit_violation } else { exit_success }
   })
 }
 

@@ -87,14 +87,6 @@ pub fn Summary.add_all(edit self, verdicts: [Verdict]) {
   for verdict in verdicts { @add(verdict) }
 }
 
-pub fn Summary.has_violations(self) -> Bool {
-  claim result == any verdict in @verdicts {
-    (verdict.setup_margin else 0) < 0 or (verdict.hold_margin else 0) < 0
-  }
-
-  @setup.violations > 0 or @hold.violations > 0
-}
-
 pub spec fn violations_in(verdicts: [Verdict]) -> Int {
   verdicts.count(verdict => (verdict.margin(:setup) else 0) < 0)
     + verdicts.count(verdict => (verdict.margin(:hold) else 0) < 0)
@@ -102,6 +94,9 @@ pub spec fn violations_in(verdicts: [Verdict]) -> Int {
 
 pub fn Summary.violations(self) -> Int {
   claim result == violations_in(@verdicts)
+  claim (result > 0) == any verdict in @verdicts {
+    (verdict.setup_margin else 0) < 0 or (verdict.hold_margin else 0) < 0
+  }
 
   @setup.violations + @hold.violations
 }

@@ -32,25 +32,26 @@ Collected is Findings {
   fn add(edit self, verdicts: [Verdict]) { @verdicts.extend(verdicts) }
 }
 
-// Returns each clock edge's time and margins, for limits of 10 ps.
-fn sweep(index: Index, start: Int, end: Int) -> List<(Int, Int?, Int?)> {
+// Runs a query whose limits are 10 ps. Returns the verdicts that it reported, and where to go on.
+fn sweep(index: Index, span: Span, stop_after: ViolationCount?) -> (List<Verdict>, Time?) {
   limits = Limits { setup: 10, hold: 10 }
-  query = Query { clock: 0, data: 1, active: :rising, span: Span { start, end }, limits }
+  query = Query { clock: 0, data: 1, active: :rising, span, limits, stop_after }
   var found = Collected {}
-  with Findings = edit found { _ = run(index, query) }
-  found.verdicts.map(verdict => (Int(verdict.time), verdict.setup_margin, verdict.hold_margin))
+  summary = with Findings = edit found { run(index, query) }
+  expect summary.clock_edges == found.verdicts.size
+  (found.verdicts, summary.continue_from)
 }
 
-test "a window that straddles two chunks is judged once, with both"
-    with StoredEdges = FakeEdges { signals: [[100, 199], [97, 203]] } {
-  expect sweep(StoredEdges.index(), 0, 600) == [(100, -7, 93), (199, 92, -6)]
+// Returns each clock edge's time and margins.
+fn judged(index: Index, start: Int, end: Int) -> List<(Int, Int?, Int?)> {
+  (verdicts, _) = sweep(index, Span { start, end }, none)
+  verdicts.map(verdict => (Int(verdict.time), verdict.setup_margin, verdict.hold_margin))
 }
 
-test "a span takes in its start but not its end, and its windows reach outside it"
-    with StoredEdges = FakeEdges { signals: [[100, 199], [97, 203]] } {
-  index = StoredEdges.index()
-  expect sweep(index, 0, 100) == [] and sweep(index, 150, 150) == []
-  expect sweep(index, 100, 199) == [(100, -7, 93)] and sweep(index, 199, 200) == [(199, 92, -6)]
+// Returns the times that are judged from 0 up to `end`, and where to go on.
+fn stopped(index: Index, end: Int, stop_after: ViolationCount) -> (List<Int>, Int?) {
+  (verdicts, continue_from) = sweep(index, Span { start: 0, end }, stop_after)
+  (verdicts.map(verdict => Int(verdict.time)), continue_from)
 }
 
 // Returns the chunk and the signal of each read so far.
@@ -58,20 +59,22 @@ fn reads() -> List<(Size, Size)> {
   StoredEdges.read.calls.map(call => (call.args.chunk, call.args.signal))
 }
 
-test "only the chunks that have the nearest data edges are read"
-    with StoredEdges = FakeEdges { signals: [[350], [10, 120, 590]] } {
-  expect sweep(StoredEdges.index(), 300, 400) == [(350, 220, 230)]
-  expect reads() == [(3, 0), (1, 1), (5, 1)]
+test "a window that straddles two chunks is judged once, with both"
+    with StoredEdges = FakeEdges { signals: [[100, 199], [97, 203]] } {
+  expect judged(StoredEdges.index(), 0, 600) == [(100, -7, 93), (199, 92, -6)]
 }
 
-// Returns the times that are judged from 0 up to `end`, and where to go on.
-fn stopped(index: Index, end: Int, stop_after: ViolationCount) -> (List<Int>, Int?) {
-  (span, limits) = (Span { start: 0, end }, Limits { setup: 10, hold: 10 })
-  query = Query { clock: 0, data: 1, active: :rising, span, limits, stop_after }
-  var found = Collected {}
-  summary = with Findings = edit found { run(index, query) }
-  expect summary.clock_edges == found.verdicts.size
-  (found.verdicts.map(verdict => Int(verdict.time)), summary.continue_from)
+test "a span takes in its start but not its end, and its windows reach outside it"
+    with StoredEdges = FakeEdges { signals: [[100, 199], [97, 203]] } {
+  index = StoredEdges.index()
+  expect judged(index, 0, 100) == [] and judged(index, 150, 150) == []
+  expect judged(index, 100, 199) == [(100, -7, 93)] and judged(index, 199, 200) == [(199, 92, -6)]
+}
+
+test "only the chunks that have the nearest data edges are read"
+    with StoredEdges = FakeEdges { signals: [[350], [10, 120, 590]] } {
+  expect judged(StoredEdges.index(), 300, 400) == [(350, 220, 230)]
+  expect reads() == [(3, 0), (1, 1), (5, 1)]
 }
 
 test "a sweep stops at the last violation that's wanted, and says if a clock edge is left"
