@@ -7,7 +7,7 @@ import chunks/compacting
 import chunks/cutting { SampleCount }
 import chunks/store { Capture, Name }
 import index/tiling { Index }
-import timing/summing { ViolationCount }
+import timing/stopping { ViolationCount }
 import timing/sweep { ActiveEdge }
 import waveform/times { Unit }
 import ./arguments { TimeText }

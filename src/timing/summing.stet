@@ -4,8 +4,6 @@ pub module
 import waveform/times { Span, Time }
 import ./margins { Limits, Side, Verdict }
 
-pub type ViolationCount = Int where it >= 1
-
 pub data Worst { margin: Int, time: Time }
 
 // What was found for one of the two limits.
@@ -99,50 +97,4 @@ pub fn Summary.violations(self) -> Int {
   }
 
   @setup.violations + @hold.violations
-}
-
-// Once there are `wanted` violations, any further verdicts are at the same time.
-pub spec fn stops_at(verdicts: [Verdict], wanted: Int) -> Bool {
-  every at in 1..verdicts.size {
-    if violations_in(verdicts[..at]) >= wanted { verdicts[at].time == verdicts[at - 1].time }
-  }
-}
-
-pub proof fn still_stops_at(earlier: [Verdict], later: [Verdict], wanted: Int) {
-  require violations_in(earlier) < wanted, stops_at(later, wanted - violations_in(earlier))
-  claim stops_at(earlier + later, wanted)
-
-  prove every at in 0..earlier.size { violations_in((earlier + later)[..at]) < wanted } by {
-    prove earlier == earlier[..at] + earlier[at..]
-    prove (earlier + later)[..at] == earlier[..at]
-  }
-
-  prove every at in earlier.size..earlier.size + later.size {
-    violations_in((earlier + later)[..at])
-      == violations_in(earlier) + violations_in(later[..at - earlier.size])
-  } by {
-    prove (earlier + later)[..at] == earlier + later[..at - earlier.size]
-  }
-}
-
-// Returns how many of these verdicts it takes to find `wanted` violations, or all if they have
-// fewer. A query can only go on from a later time, so verdicts at the same time stay together.
-pub fn needed_for(verdicts: [Verdict], wanted: ViolationCount) -> Size {
-  claim result <= verdicts.size and stops_at(verdicts[..result], wanted)
-  claim if result < verdicts.size {
-    result > 0
-      and violations_in(verdicts[..result]) >= wanted
-      and verdicts[result].time != verdicts[result - 1].time
-  }
-
-  var found = 0
-  for at, verdict in verdicts {
-    invariant found == violations_in(verdicts[..at]) and stops_at(verdicts[..at], wanted)
-
-    if found >= wanted and verdict.time != verdicts[at - 1].time { return at }
-    found += Int(margins.is_violation(verdict.setup_margin))
-    found += Int(margins.is_violation(verdict.hold_margin))
-  }
-
-  verdicts.size
 }

@@ -9,7 +9,8 @@ import index/tiling { Entry, Index }
 import waveform/edges { Edge }
 import waveform/times { Span, Time }
 import ./margins { Limits, Verdict }
-import ./summing { Summary, ViolationCount }
+import ./stopping { ViolationCount }
+import ./summing { Summary }
 
 pub type ActiveEdge = rising | falling | both
 
@@ -76,8 +77,10 @@ pub spec fn asked_times(query: Query, clock: [Edge]) -> [Int] {
     .map(edge => Int(edge.time))
 }
 
+spec fn times_of(verdicts: [Verdict]) -> [Int] { verdicts.map(verdict => Int(verdict.time)) }
+
 spec fn reported_times() -> [Int] {
-  Findings.add.calls.flat_map(call => call.args.verdicts.map(verdict => Int(verdict.time)))
+  Findings.add.calls.flat_map(call => times_of(call.args.verdicts))
 }
 
 // The times that the same query asks about when it goes on from `continue_from`, if there is one.
@@ -93,11 +96,19 @@ pub spec fn covers_span(judged: [Int], query: Query, continue_from: Time?, clock
     and (continue_from is none or left_times(query, continue_from, clock).size > 0)
 }
 
+spec fn reports_cover_span(index: Index, query: Query, continue_from: Time?) -> Bool {
+  every clock: List<List<Edge>> {
+    if is_stored(index, query.clock, clock) {
+      covers_span(reported_times(), query, continue_from, joined(clock))
+    }
+  }
+}
+
 // A query stops neither before nor after it has the violations that it wants, and goes on from 1 ps
 // after its last verdict.
 pub spec fn stops_as_asked(summary: Summary, query: Query) -> Bool {
   wanted = query.stop_after else return summary.continue_from is none
-  summing.stops_at(summary.verdicts, wanted)
+  stopping.stops_at(summary.verdicts, wanted)
     and if summary.continue_from is some(start) {
       summing.violations_in(summary.verdicts) >= wanted
         and summary.verdicts.last() is some(last)
@@ -114,12 +125,7 @@ pub spec fn is_answer(summary: Summary, index: Index, query: Query) -> Bool {
     and every clock: List<List<Edge>> {
       every data: List<List<Edge>> {
         if is_stored(index, query.clock, clock) and is_stored(index, query.data, data) {
-          covers_span(
-            summary.verdicts.map(verdict => Int(verdict.time)),
-            query,
-            summary.continue_from,
-            joined(clock),
-          )
+          covers_span(times_of(summary.verdicts), query, summary.continue_from, joined(clock))
             and every verdict in summary.verdicts {
               margins.is_right(verdict, joined(data), query.limits)
             }
@@ -136,11 +142,7 @@ pub fn run(index: Index, query: Query) -> Summary fails Unreadable uses Findings
   claim if succeeds { is_answer(result, index, query) }
 
   // Each clock edge in the span gets one verdict, now or on going on, and nothing else gets one.
-  claim every clock: List<List<Edge>> {
-    if succeeds and is_stored(index, query.clock, clock) {
-      covers_span(reported_times(), query, result.continue_from, joined(clock))
-    }
-  }
+  claim if succeeds { reports_cover_span(index, query, result.continue_from) }
 
   // Each verdict is right for the data edges of the whole capture.
   claim before Findings.add(verdicts) {
@@ -158,75 +160,62 @@ pub fn run(index: Index, query: Query) -> Summary fails Unreadable uses Findings
   proof none_asked_before(index, query, positions)
   var summary = Summary(query.limits, index.span())
   for chunk in positions.start..positions.end {
-    invariant summary.limits == query.limits and summary.captured == index.span()
-    invariant summary.continue_from is none
-    invariant if query.stop_after is some(wanted) {
-      summing.violations_in(summary.verdicts) < wanted
-        and summing.stops_at(summary.verdicts, wanted)
-    }
-
-    invariant summary.verdicts.map(verdict => Int(verdict.time)) == reported_times()
-    invariant every clock: List<List<Edge>> {
-      every data: List<List<Edge>> {
-        if is_stored(index, query.clock, clock) and is_stored(index, query.data, data) {
-          every verdict in summary.verdicts {
-            margins.is_right(verdict, joined(data), query.limits)
-          }
-        }
-      }
-    }
-
-    invariant every clock: List<List<Edge>> {
-      if is_stored(index, query.clock, clock) {
-        reported_times() == asked_times(query, joined(clock[..chunk]))
-      }
-    }
+    invariant is_answer_so_far(summary, index, query, chunk)
 
     verdicts = judge_chunk(index, query, busy, chunk)
-    count = if query.stop_after is some(wanted) {
-      summing.needed_for(verdicts, wanted - summary.violations())
-    } else {
-      verdicts.size
-    }
-
-    prove if query.stop_after is some(wanted) {
-      summing.stops_at(summary.verdicts + verdicts[..count], wanted)
-    } by {
-      summing.still_stops_at(summary.verdicts, verdicts[..count], query.stop_after else 0)
-    }
-
-    Findings.add(verdicts[..count])
-    summary.add_all(verdicts[..count])
-    if query.stop_after is some(wanted) and summary.violations() >= wanted {
-      if count < verdicts.size or has_edge_to_judge(index, query, chunk + 1, positions.end) {
-        summary.continue_from = verdicts[count - 1].time + 1
-      }
-
-      spec times = verdicts.map(verdict => Int(verdict.time))
-      prove every clock: List<List<Edge>> {
-        if is_stored(index, query.clock, clock) {
-          covers_span(reported_times(), query, summary.continue_from, joined(clock))
-        }
-      } by {
-        a_stop_loses_nothing(
-          index, query, clock, chunk, positions.end, times, count, summary.continue_from,
-        )
-      }
-
+    if stopping.stopping_point(summary, verdicts, query.stop_after) is some(count) {
+      report(edit summary, verdicts[..count])
+      summary.continue_from = where_to_go_on(index, query, chunk, positions.end, verdicts, count)
+      prove are_reported_and_right(summary.verdicts, index, query)
+      prove reports_cover_span(index, query, summary.continue_from)
       return summary
     }
 
-    prove every clock: List<List<Edge>> {
-      if chunk < clock.size {
-        asked_times(query, joined(clock[..chunk + 1]))
-          == asked_times(query, joined(clock[..chunk])) + asked_times(query, clock[chunk])
-      }
-    } by {
-      one_more_chunk(query, clock, chunk)
-    }
+    report(edit summary, verdicts)
+    proof moves_past_chunk(query, chunk)
   }
 
   summary
+}
+
+fn report(edit summary: Summary, verdicts: [Verdict]) {
+  claim summary.verdicts == old summary.verdicts + verdicts
+  claim summary.limits == old summary.limits and summary.captured == old summary.captured
+
+  Findings.add(verdicts)
+  summary.add_all(verdicts)
+}
+
+// For a query that stops after `count` of this chunk's verdicts, returns the time to go on from, or
+// none if no clock edge is left in this chunk or those up to `end`.
+fn where_to_go_on(
+  index: Index,
+  query: Query,
+  chunk: Size,
+  end: Size,
+  verdicts: [Verdict],
+  count: Size,
+) -> Time? {
+  proved require chunk < end <= index.chunks.size, stopping.may_stop_after(verdicts, count)
+  claim if succeeds and result is some(start) { start == verdicts[count - 1].time + 1 }
+  claim every clock: List<List<Edge>> {
+    if succeeds
+        and is_stored(index, query.clock, clock)
+        and asked_times(query, joined(clock[..end])) == asked_times(query, joined(clock))
+        and times_of(verdicts) == asked_times(query, clock[chunk]) {
+      covers_span(
+        asked_times(query, joined(clock[..chunk])) + times_of(verdicts[..count]),
+        query,
+        result,
+        joined(clock),
+      )
+    }
+  } by {
+    a_stop_loses_nothing(index, query, clock, chunk, end, times_of(verdicts), count, result)
+  }
+
+  is_any_left = count < verdicts.size or has_edge_to_judge(index, query, chunk + 1, end)
+  if is_any_left { verdicts[count - 1].time + 1 } else { none }
 }
 
 // Splitting a span in two splits its clock edges, with none lost or repeated.
@@ -266,7 +255,7 @@ fn judge_chunk(index: Index, query: Query, busy: [Size], chunk: Size) -> List<Ve
   proved require lists_busy_chunks(index, query.data, busy), chunk < index.chunks.size
   claim every clock: List<List<Edge>> {
     if succeeds and is_stored(index, query.clock, clock) {
-      result.map(verdict => Int(verdict.time)) == asked_times(query, clock[chunk])
+      times_of(result) == asked_times(query, clock[chunk])
     }
   }
 

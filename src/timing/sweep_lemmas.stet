@@ -1,6 +1,42 @@
 // The lemmas behind the sweep's claims.
 part of sweep
 
+// What's true of a sweep that has judged every chunk before this one, and hasn't stopped.
+spec fn is_answer_so_far(summary: Summary, index: Index, query: Query, chunk: Size) -> Bool {
+  summary.limits == query.limits
+    and summary.captured == index.span()
+    and summary.continue_from is none
+    and stopping.wants_more(summary.verdicts, query.stop_after)
+    and are_reported_and_right(summary.verdicts, index, query)
+    and every clock: List<List<Edge>> {
+      if is_stored(index, query.clock, clock) {
+        chunk <= clock.size and reported_times() == asked_times(query, joined(clock[..chunk]))
+      }
+    }
+}
+
+spec fn are_reported_and_right(verdicts: [Verdict], index: Index, query: Query) -> Bool {
+  times_of(verdicts) == reported_times() and every clock: List<List<Edge>> {
+    every data: List<List<Edge>> {
+      if is_stored(index, query.clock, clock) and is_stored(index, query.data, data) {
+        every verdict in verdicts { margins.is_right(verdict, joined(data), query.limits) }
+      }
+    }
+  }
+}
+
+// `one_more_chunk`, whatever edges the clock has.
+proof fn moves_past_chunk(query: Query, chunk: Size) {
+  claim every clock: List<List<Edge>> {
+    if chunk < clock.size {
+      asked_times(query, joined(clock[..chunk + 1]))
+        == asked_times(query, joined(clock[..chunk])) + asked_times(query, clock[chunk])
+    }
+  } by {
+    one_more_chunk(query, clock, chunk)
+  }
+}
+
 proof fn one_more_chunk(query: Query, clock: [List<Edge>], chunk: Int) {
   require 0 <= chunk < clock.size
   claim asked_times(query, joined(clock[..chunk + 1]))
