@@ -184,36 +184,32 @@ pub fn Cutter.add(edit self, time: SampleTime, voltages: [Voltage]) -> Progress 
     follower.points == points_of(@given + [sample], signal)
   }
 
+  var full: Chunk? = none
   if @open.samples.times.size >= @max_samples {
     full = cut(edit @open, time, voltages)
-    proof one_more_sample(
-      @closed,
-      was,
-      [full, @open],
-      withdrawn,
-      @given,
-      sample,
-      followed_bands(@followers),
-    )
-    @given = proof_only(@given + [sample])
-    @closed = proof_only(without_edges(@closed, withdrawn) + [full])
-    return Progress { withdrawn, full }
+  } else {
+    @open.samples.times.push(time)
+    @open.samples.voltages.extend(voltages)
   }
 
-  @open.samples.times.push(time)
-  @open.samples.voltages.extend(voltages)
+  spec newly_closed = listed(full)
   proof one_more_sample(
     @closed,
     was,
-    [@open],
+    newly_closed + [@open],
     withdrawn,
     @given,
     sample,
     followed_bands(@followers),
   )
   @given = proof_only(@given + [sample])
-  @closed = proof_only(without_edges(@closed, withdrawn))
-  Progress { withdrawn, full: none }
+  @closed = proof_only(without_edges(@closed, withdrawn) + newly_closed)
+  Progress { withdrawn, full }
+}
+
+spec fn listed(chunk: Chunk?) -> [Chunk] {
+  only = chunk else return []
+  [only]
 }
 
 // Moves each follower on to this sample, and makes its change to the open chunk's edges. Returns
