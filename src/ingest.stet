@@ -1,12 +1,12 @@
 // Turns a capture's CSV into chunks and an index.
 import io
-import xxh
 import chunks/cutting { Chunk, Cutter, Sample, SampleCount }
 import chunks/encoding
+import chunks/sample_hash { SampleHasher }
 import chunks/store { Capture, Name }
 import index/tiling { Entry, Index, Signal }
 import waveform/settling { Band }
-import waveform/times { Time, Unit }
+import waveform/times { Unit }
 import waveform/volts { Magnitude, Voltage }
 import ./capture_csv { RowReader }
 import ./overwriting
@@ -133,7 +133,7 @@ fn save_chunks(capture: Capture, take input: io.Reader, settings: Settings) -> I
 
   var rows = RowReader(signals.size, settings.time_unit), line_number = 1
   var cutter: Cutter? = none, entries = List<Entry>()
-  var hasher = SampleHasher {}
+  var hasher = SampleHasher()
   input.each_line(line => {
     invariant rows.voltages.size == signals.size
     invariant if cutter is some(started) {
@@ -172,14 +172,3 @@ fn save_chunks(capture: Capture, take input: io.Reader, settings: Settings) -> I
   claim_stored(index, proof_only(chunks), rows.samples)
   index
 }
-
-type SampleHasher { state: xxh.Xxh64 = xxh.Xxh64.new(), row: List<u8> = [] }
-
-fn SampleHasher.add(edit self, time: Time, voltages: [Voltage]) {
-  @row.clear()
-  @row.put_le64(u64.wrap(time))
-  for voltage in voltages { @row.put_le16(voltage) }
-  @state.add(@row)
-}
-
-fn SampleHasher.digest(self) -> u64 { @state.digest() }
