@@ -20,6 +20,12 @@ pub table Problem  | message: LogLine {
   bad_voltage      | "a voltage has to be a number from -65,504 to 65,504"
 }
 
+pub data BadLine { number: Int, reason: Problem }
+
+pub BadLine is Shown {
+  fn text(self) -> LogLine { "line {@number}: {@reason.message}" }
+}
+
 // Returns the names of the signals.
 pub fn parse_header(line: [u8]) -> List<Text> {
   text = line.utf8() else fail Problem.not_utf8
@@ -45,6 +51,7 @@ pub fn parse_header(line: [u8]) -> List<Text> {
 
 pub type RowReader {
   unit: Unit,
+  line_number: Int = 1,  // of the latest line, which at first is the header
   latest_time: SampleTime? = none,
   pub readonly count: Size = 0,
   pub readonly voltages: List<Voltage>,                            // of the latest row
@@ -78,8 +85,15 @@ fn problem_with(cell: [u8], otherwise: Problem) -> Problem {
   if number_in(cell).has('"') { :bad_quotes } else { otherwise }
 }
 
+// Reads the next line after the header. Returns its row's time, or none if it's blank.
+pub fn RowReader.read_line(edit self, line: [u8]) -> SampleTime? {
+  @line_number += 1
+  if line.trim().is_empty() { return none }
+  @read(line) catch reason { fail BadLine { number: @line_number, reason } }
+}
+
 // Returns the row's time, and leaves the rest of it in `voltages`.
-pub fn RowReader.read(edit self, line: [u8]) -> SampleTime {
+fn RowReader.read(edit self, line: [u8]) -> SampleTime {
   claim @voltages.size == old @voltages.size
   claim if succeeds {
     @samples == old @samples + [Sample { time: result, voltages: @voltages }]

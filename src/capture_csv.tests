@@ -84,6 +84,13 @@ test "times have to go up, after they're rounded" {
   expect rows.read(each("4,0", "5,0", "5.4,0")) fails Problem.time_not_later
 }
 
+test "a blank line is no row, but it counts toward a bad line's number" {
+  var rows = RowReader(1, :ps)
+  expect rows.read_line("5,0") == 5 and rows.read_line(each("", " \t")) is none
+  expect rows.read_line("6") fails BadLine { number: 4, reason: :wrong_cell_count }
+  expect rows.count == 1
+}
+
 // Where a reader is in a cell. `spaced` is after a quoted number, and before its closing quote.
 type Place = start | bare | opened | quoted | spaced | done
 

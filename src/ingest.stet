@@ -8,7 +8,7 @@ import index/tiling { Entry, Index, Signal }
 import waveform/settling { Band }
 import waveform/times { Unit }
 import waveform/volts { Magnitude, Voltage }
-import ./capture_csv { RowReader }
+import ./capture_csv { BadLine, RowReader }
 import ./overwriting
 
 // A value for one signal, or with no name, for those that have none of their own.
@@ -24,7 +24,6 @@ pub data Settings {
 }
 
 pub type Problem =
-  | bad_line(number: Int, reason: capture_csv.Problem)
   | no_samples
   | wrong_count(expected: SampleCount, found: Size)
   | no_threshold(signal: Text)
@@ -33,7 +32,6 @@ pub type Problem =
 Problem is Shown {
   fn text(self) -> LogLine {
     match self {
-      :bad_line(number, reason) => "line {number}: {reason.message}"
       :no_samples => "the capture has no samples"
       :wrong_count(expected, found) => "--samples is {expected}, but the CSV has {found}"
       :no_threshold(signal) => "the signal {signal} needs a --threshold"
@@ -51,6 +49,16 @@ pub fn run(folder: Path, name: Name, file: Path?, settings: Settings) -> Index {
     overwriting.check(name, protected, built)
     built
   })
+}
+
+fn read_signal_names(edit input: io.Reader, settings: Settings) -> List<Text> {
+  header = input.read_line() else {
+    // An empty input has a count of 0, and a wrong count is reported first.
+    check_count(settings.expected_samples, 0)
+    fail Problem.no_samples
+  }
+
+  capture_csv.parse_header(header) catch reason { fail BadLine { number: 1, reason } }
 }
 
 fn signals_for(names: [Text], settings: Settings) -> List<Signal> {
@@ -123,15 +131,8 @@ fn save_chunks(capture: Capture, take input: io.Reader, settings: Settings) -> I
   // With this, a caller's claims about the stored index are proved without going through the loop.
   claim store.save_index never called and Capture.index never called
 
-  header = input.read_line() else {
-    check_count(settings.expected_samples, 0)
-    fail Problem.no_samples
-  }
-
-  names = capture_csv.parse_header(header) catch e { fail Problem.bad_line(1, e) }
-  signals = signals_for(names, settings)
-
-  var rows = RowReader(signals.size, settings.time_unit), line_number = 1
+  signals = signals_for(read_signal_names(edit input, settings), settings)
+  var rows = RowReader(signals.size, settings.time_unit)
   var cutter: Cutter? = none, entries = List<Entry>()
   var hasher = SampleHasher()
   input.each_line(line => {
@@ -145,9 +146,7 @@ fn save_chunks(capture: Capture, take input: io.Reader, settings: Settings) -> I
       entries.size == 0 and rows.samples.size == 0
     }
 
-    line_number += 1
-    if line.trim().is_empty() { return }
-    time = rows.read(line) catch e { fail Problem.bad_line(line_number, e) }
+    time = rows.read_line(line) else return
     hasher.add(time, rows.voltages)
     if edit cutter is some(started) {
       progress = started.add(time, rows.voltages)
