@@ -1,11 +1,10 @@
 // Turns a capture's CSV into chunks and an index.
 import io
-import chunks/cutting { Chunk, Cutter, Sample, SampleCount }
+import chunks/cutting { Chunk, Sample, SampleCount }
 import chunks/encoding
-import chunks/sample_hash { SampleHasher }
 import chunks/store { Capture, Name }
-import index/tiling { Entry, Index, Signal }
-import waveform/settling { Band }
+import chunks/writing { Writer }
+import index/tiling { Index, Signal }
 import waveform/times { Unit }
 import waveform/volts { Magnitude, Voltage }
 import ./capture_csv { BadLine, RowReader }
@@ -92,34 +91,12 @@ fn check_count(expected: SampleCount?, found: Size) {
   if expected is some(count) and count != found { fail Problem.wrong_count(count, found) }
 }
 
-fn band_of(signal: Signal) -> Band {
-  Band { threshold: volts.level(signal.threshold), hysteresis: volts.level(signal.hysteresis) }
-}
-
-spec fn recorded_bands(signals: [Signal]) -> [Band] {
-  signals.map(signal => Band {
-    threshold: volts.level(signal.threshold),
-    hysteresis: volts.level(signal.hysteresis),
-  })
-}
-
-// This only states a claim, which its caller has to prove. The index runs from the first sample to
-// just after the last, and its chunks hold just the samples, and their edges in its bands.
+// This only states a claim, which its caller has to prove.
 fn claim_stored(index: Index, chunks: ProofOnly<List<Chunk>>, samples: ProofOnly<List<Sample>>) {
-  proved require samples.size > 0
-  proved require index.span().start == samples[0].time
-  proved require index.span().end == samples[samples.size - 1].time + 1
-  proved require encoding.are_entries_of(index.chunks, chunks)
-  proved require cutting.hold_just(chunks, samples, recorded_bands(index.signals))
-
-  // Each crossing is either stored as an edge, or counted as ignored.
-  proved require every at, signal in index.signals {
-    cutting.edges_in(chunks, at).size + signal.ignored_crossings
-      == settling.crossings_of(cutting.points_of(samples, at), volts.level(signal.threshold)).size
-  }
+  proved require writing.stores_just(index, chunks, samples)
 }
 
-// Saves each chunk as it fills, so that only one is in memory, and returns their index.
+// Saves the CSV's samples as chunks, and returns their index.
 fn save_chunks(capture: Capture, take input: io.Reader, settings: Settings) -> Index {
   claim if succeeds { claim_stored(index: result) called }
   claim before claim_stored(_, _, samples) {
@@ -133,41 +110,16 @@ fn save_chunks(capture: Capture, take input: io.Reader, settings: Settings) -> I
 
   signals = signals_for(read_signal_names(edit input, settings), settings)
   var rows = RowReader(signals.size, settings.time_unit)
-  var cutter: Cutter? = none, entries = List<Entry>()
-  var hasher = SampleHasher()
+  var writer = Writer(signals, settings.chunk_samples)
   input.each_line(line => {
-    invariant rows.voltages.size == signals.size
-    invariant if cutter is some(started) {
-      started.given == rows.samples
-        and cutting.followed_bands(started.followers) == recorded_bands(signals)
-        and encoding.are_entries_of(entries, started.closed)
-        and tiling.tiles(entries, started.given[0].time, started.open.span.start, signals.size)
-    } else {
-      entries.size == 0 and rows.samples.size == 0
-    }
+    invariant writer.has_taken(rows.samples) and rows.voltages.size == writer.signals.size
 
-    time = rows.read_line(line) else return
-    hasher.add(time, rows.voltages)
-    if edit cutter is some(started) {
-      progress = started.add(time, rows.voltages)
-      encoding.withdraw_edges(edit entries, progress.withdrawn)
-      if progress.full is some(full) { entries.push(capture.save_chunk(full)) }
-    } else {
-      prove signals.map(band_of) == recorded_bands(signals)
-      cutter = Cutter(signals.map(band_of), settings.chunk_samples, time, rows.voltages)
-    }
+    if rows.read_line(line) is some(time) { writer.add(capture, time, rows.voltages) }
   })
 
   check_count(settings.expected_samples, rows.count)
-  finished = take cutter else fail Problem.no_samples
-  spec chunks = finished.closed + [finished.open]
-  counted = List.filled_by(signals.size, at => {
-    Signal { ..signals[at], ignored_crossings: finished.followers[at].ignored }
-  })
-
-  prove recorded_bands(counted) == recorded_bands(signals)
-  entries.push(capture.save_chunk(finished.finish()))
-  index = Index(counted, entries, hasher.digest())
+  spec chunks = writer.chunks()
+  index = writer.finish(capture) else fail Problem.no_samples
   claim_stored(index, proof_only(chunks), rows.samples)
   index
 }
