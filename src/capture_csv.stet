@@ -88,7 +88,7 @@ fn problem_with(cell: [u8], otherwise: Problem) -> Problem {
 // Reads the next line after the header. Returns its row's time, or none if it's blank.
 pub fn RowReader.read_line(edit self, line: [u8]) -> SampleTime? {
   @line_number += 1
-  if line.trim().is_empty() { return none }
+  if line.all(byte => byte.is_space()) { return none }
   @read(line) catch reason { fail BadLine { number: @line_number, reason } }
 }
 

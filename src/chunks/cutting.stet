@@ -184,12 +184,12 @@ pub fn Cutter.add(edit self, time: SampleTime, voltages: [Voltage]) -> Progress 
     follower.points == points_of(@given + [sample], signal)
   }
 
-  var full: Chunk? = none
-  if @open.samples.times.size >= @max_samples {
-    full = cut(edit @open, time, voltages)
+  full: Chunk? = if @open.samples.times.size >= @max_samples {
+    cut(edit @open, time, voltages)
   } else {
     @open.samples.times.push(time)
     @open.samples.voltages.extend(voltages)
+    none
   }
 
   spec newly_closed = listed(full)

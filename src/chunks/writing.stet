@@ -66,7 +66,8 @@ pub fn Writer.new(take signals: List<Signal>, chunk_samples: SampleCount) -> Wri
   Writer { signals, chunk_samples }
 }
 
-pub fn Writer.add(edit self, capture: Capture, time: SampleTime, voltages: [Voltage]) {
+// This runs for every sample, and an ingest is a few percent slower unless it's inline.
+pub inline fn Writer.add(edit self, capture: Capture, time: SampleTime, voltages: [Voltage]) {
   proved require @has_taken(@samples()), voltages.size == @signals.size
   proved require if @samples().last() is some(latest) { latest.time < time }
   claim @signals == old @signals
