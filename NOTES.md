@@ -33,30 +33,25 @@
 ## Other rules
 - A signal is high at its threshold and above. A sample that only touches the threshold from below
   gives a rising and a falling crossing at the same time.
-- The band is worked out exactly from the stored threshold and hysteresis. A sample at its top
-  settles a signal high, but one at its bottom doesn't settle it low.
+- The band is worked out exactly from the stored threshold and hysteresis.
 - A hysteresis of -0, or a positive one that rounds to 0 as a 16-bit float, is 0. A negative one is
   refused even if it would round to 0.
 - A capture that was stored before there was hysteresis has a hysteresis of 0.
-- A limit that's met exactly isn't violated. A negative limit is refused.
+- A negative setup or hold limit is refused.
 - A data edge at the very time of a clock edge violates both setup and hold, unless that limit is 0.
-- A window that runs off the capture is judged on what was captured, and is counted in the summary.
 - A clock edge has at most one violation of each kind, for the nearest data edge on that side.
 - Data edges outside the span still count against the clock edges inside it.
 - The summary gives the worst margins even if they're positive, and the earliest of equal ones.
   There's no margin on a side where the data never changes in the capture.
 - A span may reach outside the capture, or be empty.
-- One judged clock edge and no violation is a pass, even if the data never changes or windows run
-  off the capture.
 - The clock and the data have to be different signals.
 - To tell whether a clock edge is left, a query that has its N violations reads on in the clock's
   edges, as far as the first one to judge. Damage there is an error like any other.
 - The N of `--stop-after` is read as a 64-bit integer, as the other counts are.
-- A capture runs from its first sample to 1 ps after its last. A chunk starts at its first sample.
-- Captures are CSV, and the last line needs no newline.
+- A chunk starts at its first sample.
+- A CSV's last line needs no newline, and blank lines after its header are skipped.
 - A CSV's times are rounded to the nearest picosecond, and then have to go up. A time on the command
-  line has to be whole picoseconds. Blank lines after the header are skipped, and one bad line
-  refuses the whole capture.
+  line has to be whole picoseconds.
 - An ingest reports a bad line ahead of a wrong count for `--samples`, and that ahead of a need for
   `--replace`. An empty input has a count of 0. Without `--replace`, a damaged index comes first.
 - A capture's name has only ASCII letters, digits, `_`, `-` and dots, and doesn't start with a dot.
@@ -72,14 +67,15 @@
   capture is being read. It leaves any file in the capture's folder that isn't named as the
   program's own are.
 - A compaction names the first listed chunk that's missing. One whose name leads to a folder or a
-  link counts as missing. It doesn't read a chunk that it doesn't merge.
+  link counts as missing.
 - Compacting only merges chunks. To make them smaller, ingest the capture again.
 - Reading goes on during an ingest or a compaction, and sees the old capture. That change then waits
   up to 5 s for the capture to have no readers, so that it can remove the old chunks. If it still
   has some, the change succeeds, and says that it left them for the next one.
 - An ingest or a compaction waits, for however long it takes, for another of the same capture.
 - A command only notices damage in the parts that it reads. A query that meets some may have printed
-  violations already, and prints no summary. `ingest --replace` mends a damaged capture.
-- A closed pipe ends a query quietly, by SIGPIPE, whether or not it has violations to print.
+  violations already, and prints no summary.
+- A command that a closed pipe ends quietly is ended by SIGPIPE. For a query, that's so whether or
+  not it has violations to print.
 - `list` gives an error for each name in the store that it can't read, lists the other captures, and
   exits with 2.
